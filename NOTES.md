@@ -1,0 +1,40 @@
+# Notes
+
+## Open questions about the spec
+- **Which dates does traveling skip?** Taken to the letter, only a clock that jumps 24 hours skips
+  one. But someone who leaves Los Angeles on Monday night and lands in Sydney on Wednesday has lost
+  Tuesday to a jump of 19. So any jump forward of 12 hours or more skips one date. A smaller jump
+  only makes a day shorter, and that day still has to be earned.
+- **Can every device's clock be trusted?** They all are. A listener who keeps switching between two
+  devices whose clocks are 12 hours or more apart looks like a traveler, and is let off a date for
+  each jump forward. That errs on the listener's side.
+- **May a returned token go over the limit on tokens held?** It doesn't. A late upload leaves the
+  listener exactly where they'd be if it had come on time, so someone who has filled up again since
+  gains the day but no further token.
+- **Are tokens spent on a gap that turns out too long for them?** Yes. Each missed date takes one as
+  it ends, when nobody knows yet how long the gap will be.
+
+## Rules that must always hold
+1. Seconds that I play on two devices at once count only once, and no second that I play is lost.
+2. A date that I skipped by traveling never breaks my streak, and never costs me a token.
+3. When a late upload proves that I earned a day, I get back any token spent on that day.
+4. Earning one more day never leaves me with a shorter streak or fewer tokens.
+5. My streak only breaks on a date that is over, that I missed, and that I had no token for.
+6. It makes no difference in what order my plays arrive, or how many times.
+
+## Other rules
+- A play belongs to the clock that it began on, and is split at that clock's midnight.
+- Where plays with different offsets overlap, the shared seconds go to the one that began first, or
+  to the one further west if they began together. So a late play on another clock can move seconds
+  to another date.
+- A late play can also show that a date which looked skipped was spent at home, and then the skip
+  moves to a date nearer the trip.
+- Plays don't say just when a clock jumped. The skipped date is the first that wasn't earned among
+  the dates between the plays on either side of the jump, or else the date of the play before it, or
+  else that of the play after it. The listener's clock now counts as a play after the last one.
+- A date that's lived twice is one day, and both visits add to it.
+- If the listener has flown back into an earlier date, that date is open again. A later date that
+  they've already earned counts as soon as every date before it is earned or over.
+- Seconds after `now` don't count yet. A play of no seconds is ignored, and so is its clock.
+- Fractions of a second in a time are dropped.
+- A time has to be at least a day inside the years 0 to 9999, so that it has a date on every clock.
