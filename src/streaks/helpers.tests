@@ -1,0 +1,9 @@
+// Lets tests write times and dates as text.
+import time
+import ./clock { ClockTime }
+
+pub fn at(text: Str) -> ClockTime { ClockTime.read(text) else panic("that's a time") }
+
+pub fn date(text: Str) -> time.Date { time.Date.read(text) else panic("that's a date") }
+
+pub fn day(text: Str) -> time.DayNumber { date(text).day_number() }
