@@ -1,0 +1,59 @@
+// Merges overlapping plays into one timeline.
+import time { Offset }
+import ./clock { ClockTime, Instant }
+
+pub type Seconds = Int where it >= 0
+
+// Some unbroken listening on one device. Which device makes no difference, so it isn't kept.
+pub data Play { start: ClockTime, seconds: Seconds }
+
+// The seconds from `start` up to but not including `end`, all heard on one clock.
+pub data Span { start: Instant, end: Instant, offset: Offset } where start < end
+
+pub spec fn is_played(plays: [Play], second: Int) -> Bool {
+  any play in plays {
+    play.start.instant <= second < play.start.instant + play.seconds
+  }
+}
+
+// Returns how many of the spans count this second.
+pub spec fn times_counted(spans: [Span], second: Int) -> Int {
+  spans.count(span => span.start <= second < span.end)
+}
+
+// Returns what was heard before `now`, in order. Seconds that several plays share go to the one
+// that began first.
+pub fn merge(plays: [Play], now: Instant) -> List<Span> {
+  claim every second: Instant {
+    times_counted(result, second) == if second < now and is_played(plays, second) { 1 } else { 0 }
+  }
+
+  claim every i in 1..result.size { result[i - 1].end <= result[i].start }
+
+  // The offset breaks ties, so that the order of arrival never decides a second's date.
+  in_order = plays.sorted_by(play => (play.start.instant, play.start.offset))
+  var spans = List<Span>()
+  for at, play in in_order {
+    invariant every second: Instant {
+      times_counted(spans, second)
+        == if second < now and is_played(in_order[..at], second) { 1 } else { 0 }
+    }
+
+    invariant every span in spans { span.end <= spans[spans.size - 1].end }
+
+    // From where the next play begins to the end of the last span, every second is counted already.
+    invariant if spans.last() is some(latest) and at < in_order.size {
+      every second: Instant {
+        if in_order[at].start.instant <= second < latest.end { times_counted(spans, second) == 1 }
+      }
+    }
+
+    began = play.start.instant
+    if began >= now { continue }
+    start = if spans.last() is some(latest) { max(began, latest.end) } else { began }
+    end = began + min(play.seconds, now - began)
+    if start < end { spans.push(Span { start, end, offset: play.start.offset }) }
+  }
+
+  spans
+}
