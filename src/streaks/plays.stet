@@ -1,5 +1,5 @@
 // Merges overlapping plays into one timeline.
-import time { Offset }
+import time { DayNumber, Offset }
 import ./clock { ClockTime, Instant }
 
 pub type Seconds = Int where it >= 0
@@ -9,6 +9,10 @@ pub data Play { start: ClockTime, seconds: Seconds }
 
 // The seconds from `start` up to but not including `end`, all heard on one clock.
 pub data Span { start: Instant, end: Instant, offset: Offset } where start < end
+
+pub fn Span.first_date(self) -> DayNumber { clock.date_at(@start, @offset) }
+
+pub fn Span.last_date(self) -> DayNumber { clock.date_at(@end - 1, @offset) }
 
 pub spec fn is_played(plays: [Play], second: Int) -> Bool {
   any play in plays {

@@ -1,0 +1,38 @@
+// Adds up the listening on each local date.
+import time { DayNumber }
+import ./clock
+import ./plays { Span }
+
+// Returns how much of the span its own clock shows as being on this date.
+pub spec fn seconds_on(span: Span, date: Int) -> Int {
+  shift = span.offset * 60
+  max(0, min(span.end + shift, (date + 1) * 86_400) - max(span.start + shift, date * 86_400))
+}
+
+// Returns the seconds heard on each date that has any. A date that's lived twice has one total.
+pub fn seconds_by_date(spans: [Span]) -> Map<DayNumber, Int> {
+  claim every date: DayNumber {
+    (result.get(date) else 0) == spans.sum(span => seconds_on(span, date))
+  }
+
+  var totals = Map<DayNumber, Int>()
+  for span in spans { add_span(edit totals, span) }
+  totals
+}
+
+fn add_span(edit totals: Map<DayNumber, Int>, span: Span) {
+  claim every date: DayNumber {
+    (totals.get(date) else 0) == ((old totals).get(date) else 0) + seconds_on(span, date)
+  }
+
+  for date in span.first_date()..span.last_date() + 1 {
+    invariant every other: DayNumber {
+      (totals.get(other) else 0)
+        == ((old totals).get(other) else 0) + if other < date { seconds_on(span, other) } else { 0 }
+    }
+
+    midnight = clock.midnight_after(date, span.offset)
+    heard = min(span.end, midnight) - max(span.start, midnight - clock.seconds_per_day)
+    totals.get_or_insert(date, 0) += heard
+  }
+}
