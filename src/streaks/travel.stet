@@ -1,0 +1,85 @@
+// Finds the dates that a listener skipped by traveling.
+//
+// A clock that jumps forward by half a day or more takes a date out of the calendar. Plays only
+// show that it jumped somewhere between two of them, so the listener gets the benefit of the doubt.
+import time { DayNumber, Offset }
+import ./clock { ClockTime }
+import ./plays { Span }
+
+const min_jump_minutes = 12 * 60
+
+// Such a jump: the last date seen on the old clock, and the first one seen on the new clock.
+pub data Crossing { left: DayNumber, arrived: DayNumber }
+
+// Returns the crossings in a timeline, including one since its last span.
+pub fn crossings(spans: [Span], now: ClockTime) -> List<Crossing> {
+  claim every i in 1..spans.size {
+    if spans[i].offset - spans[i - 1].offset >= 720 {
+      result.has(Crossing { left: spans[i - 1].last_date(), arrived: spans[i].first_date() })
+    }
+  }
+
+  claim if spans.last() is some(latest) and now.offset - latest.offset >= 720 {
+    result.has(Crossing { left: latest.last_date(), arrived: now.date() })
+  }
+
+  // Nothing smaller is a crossing, such as summer time or a flight from New York to Paris.
+  claim if spans.all(span => -360 < span.offset - now.offset <= 360) { result.is_empty() }
+
+  var found = List<Crossing>()
+  for i, span in spans {
+    (offset, arrived) = if spans.get(i + 1) is some(next) {
+      (next.offset, next.first_date())
+    } else {
+      (now.offset, now.date())
+    }
+
+    if skips_a_date(span.offset, offset) {
+      found.push(Crossing { left: span.last_date(), arrived })
+    }
+  }
+
+  found
+}
+
+fn skips_a_date(from: Offset, to: Offset) -> Bool { to - from >= min_jump_minutes }
+
+// Returns the dates that the crossings excuse: one each, if it has any that wasn't earned.
+pub fn skipped_dates(trips: [Crossing], earned: Set<DayNumber>) -> Set<DayNumber> {
+  // A date that went by between leaving and arriving is excused, or the first such if there are
+  // more.
+  claim every trip in trips {
+    every date in trip.left + 1..trip.arrived {
+      if all_earned(earned, trip.left + 1, date) { earned.has(date) or result.has(date) }
+    }
+  }
+
+  // Traveling excuses nothing else.
+  claim result.size <= trips.size
+  claim every date in result {
+    trips.any(trip => date == trip.left or date == trip.arrived or trip.left < date < trip.arrived)
+  }
+
+  var skipped = Set<DayNumber>()
+  for trip in trips {
+    if trip.date_to_skip(earned, skipped) is some(date) { skipped.add(date) }
+  }
+
+  skipped
+}
+
+pub spec fn all_earned(earned: Set<DayNumber>, from: Int, until: Int) -> Bool {
+  every date: DayNumber {
+    if from <= date < until { earned.has(date) }
+  }
+}
+
+// The dates at either end are candidates too. Otherwise a song played on the plane would show that
+// its date was lived, and cost the listener a streak that silence would have kept.
+fn Crossing.date_to_skip(self, earned: Set<DayNumber>, skipped: Set<DayNumber>) -> DayNumber? {
+  for date in @left + 1..@arrived {
+    if not earned.has(date) and not skipped.has(date) { return date }
+  }
+
+  [@left, @arrived].first_where(date => not earned.has(date) and not skipped.has(date))
+}
