@@ -1,0 +1,61 @@
+// Works out the dates that a listener has lived through, and how each one went.
+import time { DayNumber }
+import ./clock { ClockTime }
+import ./plays { Span }
+import ./tally
+import ./travel
+
+// A date is open if it's neither earned nor skipped, but isn't over yet.
+pub type Mark = earned | skipped | missed | open
+
+pub type Minimum = Int where 1 <= it <= clock.seconds_per_day
+
+pub data Calendar {
+  today: DayNumber,
+  minimum: Minimum,
+  seconds: Map<DayNumber, Int>,
+  skipped: Set<DayNumber>,
+}
+
+pub fn Calendar.new(spans: [Span], now: ClockTime, minimum: Minimum) -> Calendar {
+  claim result.today == now.date(), result.minimum == minimum
+  claim every date: DayNumber {
+    result.seconds_on(date) == spans.sum(span => tally.seconds_on(span, date))
+  }
+
+  seconds = tally.seconds_by_date(spans)
+  earned = Set.of(seconds.filter_map((date, heard) => if heard >= minimum { date } else { none }))
+  skipped = travel.skipped_dates(travel.crossings(spans, now), earned)
+  Calendar { today: now.date(), minimum, seconds, skipped }
+}
+
+pub fn Calendar.seconds_on(self, date: DayNumber) -> Int { @seconds.get(date) else 0 }
+
+pub fn Calendar.mark(self, date: DayNumber) -> Mark {
+  claim (result == :earned) == (@seconds_on(date) >= @minimum)
+  claim (result == :missed)
+    == (date < @today and @seconds_on(date) < @minimum and not @skipped.has(date))
+
+  if @seconds_on(date) >= @minimum { return :earned }
+  if @skipped.has(date) { return :skipped }
+  if date < @today { :missed } else { :open }
+}
+
+// Returns the dates that count so far, from the first with any listening. They usually end today.
+// After a flight back into an earlier date they go on, but not past an open one, since a streak
+// that ran through it might have to be taken back.
+pub fn Calendar.dates(self) -> List<DayNumber> {
+  claim not result.is_empty()
+  claim every i in 1..result.size { result[i] == result[i - 1] + 1 }
+
+  heard_on = @seconds.keys()
+  first = heard_on.min() else return [@today]
+  last = max(@today, heard_on.max() else panic("a list with a first date has a last one"))
+  var dates = List<DayNumber>()
+  for date in first..last + 1 {
+    dates.push(date)
+    if @mark(date) == :open { break }
+  }
+
+  dates
+}
