@@ -1,4 +1,6 @@
 // Counts the streak, and earns and spends tokens, one date at a time.
+part fairness
+
 import ./calendar { Mark }
 
 pub type Count = Int where it >= 0
