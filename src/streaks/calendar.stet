@@ -45,14 +45,16 @@ pub fn Calendar.mark(self, date: DayNumber) -> Mark {
 // After a flight back into an earlier date they go on, but not past an open one, since a streak
 // that ran through it might have to be taken back.
 pub fn Calendar.dates(self) -> List<DayNumber> {
-  claim not result.is_empty()
+  claim not result.is_empty() and result[0] <= @today <= result[result.size - 1]
   claim every i in 1..result.size { result[i] == result[i - 1] + 1 }
 
   heard_on = @seconds.keys()
-  first = heard_on.min() else return [@today]
-  last = max(@today, heard_on.max() else panic("a list with a first date has a last one"))
+  first = min(@today, heard_on.min() else @today)
+  last = max(@today, heard_on.max() else @today)
   var dates = List<DayNumber>()
   for date in first..last + 1 {
+    invariant dates.size == date - first and every i in 0..dates.size { dates[i] == first + i }
+
     dates.push(date)
     if @mark(date) == :open { break }
   }

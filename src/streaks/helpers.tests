@@ -1,7 +1,7 @@
 // Lets tests write times and dates as text.
 import time
 import ./clock { ClockTime }
-import ./plays { Span }
+import ./plays { Play, Seconds, Span }
 
 pub fn at(text: Str) -> ClockTime { ClockTime.read(text) else panic("that's a time") }
 
@@ -13,3 +13,5 @@ pub fn span(start: Str, seconds: Int) -> Span {
   began = at(start)
   Span { start: began.instant, end: began.instant + seconds, offset: began.offset }
 }
+
+pub fn play(start: Str, seconds: Seconds) -> Play { Play { start: at(start), seconds } }

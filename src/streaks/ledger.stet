@@ -16,6 +16,8 @@ pub data Standing { streak: Count = 0, longest: Count = 0, tokens: Count = 0, pr
 pub type Status = earned | skipped | covered | missed | open
 
 pub fn Standing.status_of(self, mark: Mark) -> Status {
+  claim (result == :covered) == (mark == :missed and @tokens > 0)
+
   match mark {
     :earned => :earned
     :skipped => :skipped

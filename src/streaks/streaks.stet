@@ -1,0 +1,103 @@
+// Daily listening streaks. This module is all that a caller needs, starting with `report`.
+//
+// Nothing is kept between calls and no clock is read: a report depends only on its arguments.
+import time { Date }
+import ./calendar { Calendar, Mark }
+import ./clock
+import ./ledger { Count, Length, Standing }
+import ./plays as timeline
+
+pub type ClockTime = clock.ClockTime
+pub type Play = timeline.Play
+pub type Status = ledger.Status
+pub type TokenRules = ledger.TokenRules
+
+pub data Rules {
+  daily_minimum_seconds: calendar.Minimum,
+  tokens: TokenRules,
+  milestones: List<Length> = [],  // Streak lengths, in any order.
+}
+
+pub data Report {
+  current_streak: Count,
+  longest_streak: Count,
+  tokens: Count,
+  milestones: List<Milestone>,
+  today: Today,
+  days: List<Day>,
+}
+
+// A milestone, and the date on which a streak first reached it.
+pub data Milestone { days: Length, date: Date }
+
+// `seconds_needed` is the listening that would still earn today, and `seconds_left` is the time
+// until the listener's midnight.
+pub data Today { date: Date, seconds_needed: Count, seconds_left: Count, outlook: Outlook }
+
+// What midnight brings if the listener plays nothing more.
+pub type Outlook = safe | spends_token | streak_ends | no_streak
+
+// One date, with the streak and the tokens that it left the listener.
+pub data Day { date: Date, seconds: Int, status: Status, streak: Count, tokens: Count }
+
+// Reports on one listener. The plays may be in any order, and `now` is on the listener's clock.
+pub fn report(rules: Rules, plays: [Play], now: ClockTime) -> Report {
+  // A date counts exactly when it has the minimum, and is only held against the listener once it's
+  // over.
+  claim every day in result.days {
+    (day.status == :earned) == (day.seconds >= rules.daily_minimum_seconds)
+  }
+
+  claim every day in result.days {
+    if day.status is :covered | :missed { day.date.day_number() < now.date() }
+  }
+
+  claim every i in 1..result.days.size {
+    if result.days[i].streak < result.days[i - 1].streak {
+      result.days[i].status == :missed and result.days[i - 1].tokens == 0
+    }
+  }
+
+  lived = Calendar(timeline.merge(plays, now.instant), now, rules.daily_minimum_seconds)
+  dates = lived.dates()
+  marks = dates.map(date => lived.mark(date))
+  standings = ledger.replay(marks, rules.tokens)
+  days = List.filled_by(dates.size, i => Day {
+    date: Date.from_day_number(dates[i]),
+    seconds: lived.seconds_on(dates[i]),
+    status: standings[i].status_of(marks[i]),
+    streak: standings[i + 1].streak,
+    tokens: standings[i + 1].tokens,
+  })
+
+  standing = standings[dates.size]
+  Report {
+    current_streak: standing.streak,
+    longest_streak: standing.longest,
+    tokens: standing.tokens,
+    milestones: milestones_reached(rules.milestones, days),
+    today: Today {
+      date: Date.from_day_number(lived.today),
+      seconds_needed: max(lived.minimum - lived.seconds_on(lived.today), 0),
+      seconds_left: now.seconds_left(),
+      outlook: outlook(lived.mark(lived.today), standing),
+    },
+    days,
+  }
+}
+
+fn milestones_reached(lengths: [Length], days: [Day]) -> List<Milestone> {
+  var waiting = Set.of(lengths), reached = List<Milestone>()
+  for day in days {
+    length = Length.of(day.streak) else continue
+    if waiting.swap_remove(length) { reached.push(Milestone { days: length, date: day.date }) }
+  }
+
+  reached
+}
+
+fn outlook(today: Mark, standing: Standing) -> Outlook {
+  if standing.streak == 0 { return :no_streak }
+  if today != :open { return :safe }
+  if standing.tokens > 0 { :spends_token } else { :streak_ends }
+}

@@ -1,0 +1,80 @@
+import ./helpers { at, date, play }
+
+const rules = Rules {
+  daily_minimum_seconds: 600,
+  tokens: TokenRules { days_per_token: 3, max_held: 2 },
+  milestones: [5, 2, 2, 30],
+}
+
+// Ten minutes at noon in Los Angeles on each of these days of January.
+fn daily(days: [Int]) -> List<Play> {
+  days.map(day => play("2027-01-{day.zero_pad(2)}T12:00:00-08:00", 600))
+}
+
+fn statuses(reported: Report) -> List<Status> { reported.days.map(day => day.status) }
+
+test "a listener with no plays has no streak" {
+  today = date("2027-01-07")
+  expect report(rules, [], at("2027-01-07T23:00:00Z")) == Report {
+    current_streak: 0,
+    longest_streak: 0,
+    tokens: 0,
+    milestones: [],
+    today: Today { date: today, seconds_needed: 600, seconds_left: 3600, outlook: :no_streak },
+    days: [Day { date: today, seconds: 0, status: :open, streak: 0, tokens: 0 }],
+  }
+}
+
+test "a streak lasts to the last second of the day" {
+  plays = daily([1, 2]) + [play("2027-01-03T08:00:00-08:00", 200)]
+  last_second = report(rules, plays, at("2027-01-03T23:59:59-08:00"))
+  expect last_second.current_streak == 2
+  expect last_second.today == Today {
+    date: date("2027-01-03"),
+    seconds_needed: 400,
+    seconds_left: 1,
+    outlook: :streak_ends,
+  }
+
+  midnight = report(rules, plays, at("2027-01-04T00:00:00-08:00"))
+  expect (midnight.current_streak, midnight.longest_streak) == (0, 2)
+}
+
+test "the outlook says what midnight would bring" {
+  expect report(rules, daily([1, 2, 3]), at("2027-01-03T20:00:00-08:00")).today.outlook == :safe
+  expect report(rules, daily([1, 2, 3]), at("2027-01-04T20:00:00-08:00")).today.outlook
+    == :spends_token
+  expect report(rules, daily([1, 2, 3]), at("2027-01-05T20:00:00-08:00")).today.outlook
+    == :streak_ends
+  expect report(rules, daily([1, 2, 3]), at("2027-01-06T20:00:00-08:00")).today.outlook
+    == :no_streak
+}
+
+test "two devices at once don't earn a day in half the time" {
+  plays = [play("2027-01-07T12:00:00Z", 300), play("2027-01-07T13:00:00+01:00", 300)]
+  expect report(rules, plays, at("2027-01-07T20:00:00Z")).today.seconds_needed == 300
+}
+
+test "a date skipped on the way to Sydney neither breaks the streak nor takes a token" {
+  plays = daily([1, 2, 3, 4]) + [play("2027-01-06T10:00:00+11:00", 600)]
+  reported = report(rules, plays, at("2027-01-06T12:00:00+11:00"))
+  expect statuses(reported) == [:earned, :earned, :earned, :earned, :skipped, :earned]
+  expect (reported.current_streak, reported.tokens) == (5, 1)
+}
+
+test "each milestone is reached once, and outlasts its streak" {
+  reported = report(rules, daily([1, 2, 4, 5, 6, 8, 9]), at("2027-01-20T12:00:00-08:00"))
+  expect reported.milestones == [
+    Milestone { days: 2, date: date("2027-01-02") },
+    Milestone { days: 5, date: date("2027-01-09") },
+  ]
+  expect (reported.current_streak, reported.longest_streak) == (0, 5)
+}
+
+test "the first and last times that are allowed have dates on every clock" {
+  first = report(rules, [play("0000-01-01T00:01:00-23:59", 600)], at("0000-01-02T01:00:00Z"))
+  expect first.days[0].date == date("0000-01-01")
+
+  last = report(rules, [play("9999-12-31T23:00:00+23:59", 600)], at("9999-12-30T23:59:59Z"))
+  expect last.today.date == date("9999-12-30")
+}
