@@ -86,6 +86,33 @@ pub fn report(rules: Rules, plays: [Play], now: ClockTime) -> Report {
   }
 }
 
+// The report once some late plays have arrived, and the dates whose tokens they won back.
+pub data Upload { report: Report, tokens_returned: List<Date> }
+
+// Reports on all of the plays. `report` alone gives the same streak and tokens, so this is only
+// needed to tell the listener what came back.
+pub fn upload(rules: Rules, known: [Play], late: [Play], now: ClockTime) -> Upload {
+  before = report(rules, known, now)
+  if late.is_empty() { return Upload { report: before, tokens_returned: [] } }
+  after = report(rules, known + late, now)
+  tokens_returned = dates_refunded(before.days, after.days)
+  Upload { report: after, tokens_returned }
+}
+
+// A late play wins a token back by earning its date, or by showing that a trip skipped it.
+fn dates_refunded(before: [Day], after: [Day]) -> List<Date> {
+  claim every date: Date {
+    result.has(date)
+      == (before.any(day => day.date == date and day.status == :covered)
+        and after.any(day => day.date == date and day.status is :earned | :skipped))
+  }
+
+  covered = Set.of(before.filter(day => day.status == :covered).map(day => day.date))
+  after
+    .filter(day => day.status is :earned | :skipped and covered.has(day.date))
+    .map(day => day.date)
+}
+
 fn milestones_reached(lengths: [Length], days: [Day]) -> List<Milestone> {
   var waiting = Set.of(lengths), reached = List<Milestone>()
   for day in days {

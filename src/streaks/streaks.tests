@@ -78,3 +78,49 @@ test "the first and last times that are allowed have dates on every clock" {
   last = report(rules, [play("9999-12-31T23:00:00+23:59", 600)], at("9999-12-30T23:59:59Z"))
   expect last.today.date == date("9999-12-30")
 }
+
+test "a late upload that earns a day returns its token" {
+  known = daily([1, 2, 3, 5])
+  now = at("2027-01-05T20:00:00-08:00")
+  expect report(rules, known, now).tokens == 0
+
+  uploaded = upload(rules, known, daily([4]), now)
+  expect uploaded.tokens_returned == [date("2027-01-04")]
+  expect (uploaded.report.current_streak, uploaded.report.tokens) == (5, 1)
+
+  // Sending it again wins nothing more.
+  expect upload(rules, known + daily([4]), daily([4]), now)
+    == Upload { ..uploaded, tokens_returned: [] }
+}
+
+test "a late upload that falls short returns nothing" {
+  late = [play("2027-01-04T12:00:00-08:00", 599)]
+  uploaded = upload(rules, daily([1, 2, 3, 5]), late, at("2027-01-05T20:00:00-08:00"))
+  expect uploaded.tokens_returned.is_empty()
+  expect uploaded.report.tokens == 0
+}
+
+test "a returned token mends a streak that broke later for want of it" {
+  known = daily([1, 2, 3, 6])
+  now = at("2027-01-06T20:00:00-08:00")
+  expect report(rules, known, now).current_streak == 1
+
+  uploaded = upload(rules, known, daily([4]), now)
+  expect uploaded.tokens_returned == [date("2027-01-04")]
+  expect statuses(uploaded.report) == [:earned, :earned, :earned, :earned, :covered, :earned]
+  expect uploaded.report.current_streak == 5
+}
+
+test "a late upload that shows a trip returns the token for the skipped date" {
+  late = [play("2027-01-05T10:00:00+11:00", 600)]
+  uploaded = upload(rules, daily([1, 2, 3]), late, at("2027-01-05T09:00:00-08:00"))
+  expect uploaded.tokens_returned == [date("2027-01-04")]
+  expect statuses(uploaded.report) == [:earned, :earned, :earned, :skipped, :earned]
+}
+
+test "a returned token doesn't go over the limit" {
+  known = daily([1, 2, 3, 4, 5, 6, 8, 9, 10])
+  uploaded = upload(rules, known, daily([7]), at("2027-01-10T20:00:00-08:00"))
+  expect uploaded.tokens_returned == [date("2027-01-07")]
+  expect (uploaded.report.current_streak, uploaded.report.tokens) == (10, 2)
+}
