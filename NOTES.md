@@ -27,8 +27,9 @@
 - Where plays with different offsets overlap, the shared seconds go to the one that began first, or
   to the one further west if they began together. So a late play on another clock can move seconds
   to another date.
-- A late play can also show that a date which looked skipped was spent at home, and then the skip
-  moves to a date nearer the trip.
+- The legs of a journey add up to one jump, as long as the plays at its stopovers fit in 24 hours.
+- A late play can show that a date which looked skipped was really spent at home, or on a longer
+  stop. That date then has to be earned like any other.
 - Plays don't say just when a clock jumped. The skipped date is the first that wasn't earned among
   the dates between the plays on either side of the jump, or else the date of the play before it, or
   else that of the play after it. The listener's clock now counts as a play after the last one.

@@ -3,13 +3,20 @@
 // A clock that jumps forward by half a day or more takes a date out of the calendar. Plays only
 // show that it jumped somewhere between two of them, so the listener gets the benefit of the doubt.
 import time { DayNumber, Offset }
-import ./clock { ClockTime }
+import ./clock { ClockTime, Instant }
 import ./plays { Span }
 
 const min_jump_minutes = 12 * 60
 
+// The legs of a journey add up to one jump if the plays at its stopovers fit within this time.
+// Otherwise a song played between two flights would split the jump, and take its date away.
+const max_stopover_seconds = 24 * 60 * 60
+
 // Such a jump: the last date seen on the old clock, and the first one seen on the new clock.
 pub data Crossing { left: DayNumber, arrived: DayNumber }
+
+// A clock that the listener has lately left, their last date on it, and when they were next seen.
+data Departure { offset: Offset, date: DayNumber, landed: Instant }
 
 // Returns the crossings in a timeline, including one since its last span.
 pub fn crossings(spans: [Span], now: ClockTime) -> List<Crossing> {
@@ -26,16 +33,26 @@ pub fn crossings(spans: [Span], now: ClockTime) -> List<Crossing> {
   // Nothing smaller is a crossing, such as summer time or a flight from New York to Paris.
   claim if spans.all(span => -360 < span.offset - now.offset <= 360) { result.is_empty() }
 
-  var found = List<Crossing>()
+  var found = List<Crossing>(), departures = List<Departure>()
   for i, span in spans {
-    (offset, arrived) = if spans.get(i + 1) is some(next) {
-      (next.offset, next.first_date())
-    } else {
-      (now.offset, now.date())
+    invariant if spans.all(other => -360 < other.offset - now.offset <= 360) {
+      found.is_empty() and departures.all(from => from.offset - now.offset > -360)
     }
 
-    if skips_a_date(span.offset, offset) {
-      found.push(Crossing { left: span.last_date(), arrived })
+    next = if spans.get(i + 1) is some(later) {
+      ClockTime { instant: later.start, offset: later.offset }
+    } else {
+      now
+    }
+
+    if next.offset == span.offset { continue }
+    departures.retain(
+      from => from.offset != span.offset and span.end - from.landed <= max_stopover_seconds
+    )
+    departures.push(Departure { offset: span.offset, date: span.last_date(), landed: next.instant })
+    if departures.last_where(from => skips_a_date(from.offset, next.offset)) is some(origin) {
+      found.push(Crossing { left: origin.date, arrived: next.date() })
+      departures.clear()
     }
   }
 

@@ -19,6 +19,23 @@ test "a crossing is a jump forward of 12 hours or more" {
   expect crossings(sydney, at("2027-01-06T12:00:00-08:00")).is_empty()
 }
 
+test "the legs of a journey add up, unless the listener stays over a day on the way" {
+  new_york = span("2027-01-04T20:00:00-05:00", 900)
+  dubai = span("2027-01-05T20:00:00+04:00", 180)
+  now = at("2027-01-07T09:00:00+11:00")
+  expect crossings([new_york, dubai], now)
+    == [Crossing { left: day("2027-01-04"), arrived: day("2027-01-07") }]
+
+  expect crossings([new_york, dubai, span("2027-01-06T19:59:00+04:00", 60)], now).size == 1
+  expect crossings([new_york, dubai, span("2027-01-06T19:59:00+04:00", 61)], now).is_empty()
+}
+
+test "a journey is one crossing, however it goes on" {
+  los_angeles = span("2027-01-04T20:00:00-08:00", 900)
+  sydney = span("2027-01-06T10:00:00+11:00", 900)
+  expect crossings([los_angeles, sydney], at("2027-01-06T18:00:00+13:00")).size == 1
+}
+
 fn skipped_by(trips: [Crossing], earned: [DayNumber]) -> List<DayNumber> {
   skipped_dates(trips, Set.of(earned)).keys().sorted()
 }
