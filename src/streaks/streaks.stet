@@ -9,6 +9,7 @@ import ./plays as timeline
 
 pub type ClockTime = clock.ClockTime
 pub type Play = timeline.Play
+pub type Seconds = timeline.Seconds
 pub type Status = ledger.Status
 pub type TokenRules = ledger.TokenRules
 

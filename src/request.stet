@@ -1,0 +1,28 @@
+// The command's input: one JSON document with the service's rules and each listener's plays.
+import json { Json }
+import ./streaks/streaks { ClockTime, Play, Rules, Seconds, Upload }
+
+pub data Request { rules: Rules, listeners: List<Listener> }
+
+pub data Listener {
+  name: Text,
+  now: ClockTime,
+  plays: List<LoggedPlay>,
+  late_plays: List<LoggedPlay> = [],
+}
+
+// The device is allowed for the reader's sake. Overlaps are merged whichever devices they're on.
+pub data LoggedPlay { start: ClockTime, seconds: Seconds, device: Text? }
+
+Request is Json
+
+// Unknown names are refused, since a misspelled `late_plays` would otherwise lose someone a streak.
+pub fn parse(source: [u8]) -> Request { json.decode_strict<Request>(source) }
+
+pub fn Listener.upload(self, rules: Rules) -> Upload {
+  streaks.upload(rules, as_plays(@plays), as_plays(@late_plays), @now)
+}
+
+fn as_plays(logged: [LoggedPlay]) -> List<Play> {
+  logged.map(play => Play { start: play.start, seconds: play.seconds })
+}

@@ -1,0 +1,33 @@
+#!/bin/sh
+# Runs the built program, $PROGRAM, on a very heavy listener and on the longest possible history.
+set -eu
+
+expect_text() {
+  grep -qF -- "$2" "$1" || { echo "expected '$2' in $1, but got: $(head -c 500 "$1")"; exit 1; }
+}
+
+rules='"rules":{"daily_minimum_seconds":600,"tokens":{"days_per_token":7,"max_held":2}}'
+
+# A million plays, newest first: 100 a day for 10,000 days, each overlapping the next.
+python3 - "$rules" > heavy.json <<'END'
+import datetime, sys
+plays = []
+for day in range(10_000):
+    date = datetime.date(2000, 1, 1) + datetime.timedelta(day)
+    for minute in range(100):
+        start = f"{date}T{8 + minute // 60:02}:{minute % 60:02}:00-05:00"
+        plays.append('{"start":"%s","seconds":180}' % start)
+listener = '{"name":"heavy","now":"%sT23:00:00-05:00","plays":[%s]}' % (date, ",".join(plays[::-1]))
+print('{%s,"listeners":[%s]}' % (sys.argv[1], listener))
+END
+"$PROGRAM" heavy.json > out
+expect_text out '"current_streak":10000,'
+expect_text out '{"date":"2000-01-01","seconds":6120,'
+
+# One play that lasts from the first time that's allowed to the last.
+cat > long.json <<END
+{$rules,"listeners":[{"name":"long","now":"9999-12-30T23:59:59Z",
+ "plays":[{"start":"0000-01-02T00:00:00Z","seconds":9223372036854775807}]}]}
+END
+"$PROGRAM" long.json | head -c 500 > out
+expect_text out '"current_streak":3652423,'
