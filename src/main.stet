@@ -6,7 +6,11 @@ import ./request
 
 // Reports each listener's streak. FILE, or else standard input, is JSON with the rules and the
 // plays.
-data Options { file: cli.File? }
+data Options {
+  file: cli.File?,
+  days: Bool,  // also list every date
+  json: Bool,  // print a line of JSON for each listener, with every date
+}
 
 Options is cli.Cli { file as "FILE" }
 
@@ -21,7 +25,12 @@ fn main() -> u8 {
   asked = request.parse(source) catch e { return io.report(1, "streaks: {e}") }
   io.with_stdout(add => {
     for listener in asked.listeners {
-      add(output.as_json(listener.name, listener.upload(asked.rules)))
+      upload = listener.upload(asked.rules)
+      if options.json {
+        add(output.as_json(listener.name, upload))
+      } else {
+        add(output.as_text(listener.name, upload, lists_days: options.days))
+      }
     }
   }) catch e {
     return io.report(3, "streaks: the output is incomplete: {e}")

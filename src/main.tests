@@ -34,8 +34,45 @@ test "a file or standard input gives a line of JSON for each listener" with scen
     `"tokens_returned":["2027-01-06"]}`,
   ].join("")
   with_tool(() => {
-    expect run_command("in") == CommandResult { stdout: "{line}\n" }
-    expect run_command("", input: valid) == CommandResult { stdout: "{line}\n" }
+    expect run_command("in --json") == CommandResult { stdout: "{line}\n" }
+    expect run_command("--json", input: valid) == CommandResult { stdout: "{line}\n" }
+  })
+}
+
+test "the text report gives the streak, and with --days each date" with scenarios {
+  summary = """
+    Ann
+      streak: 2 days (longest 2)
+      tokens: 2
+      token returned for 2027-01-06
+      milestone: 2 days on 2027-01-06
+      today: play 10m more within 2h 30m; missing it spends a token
+    """
+  dates = [
+    "    2027-01-05  earned          10m  streak 1, tokens 1\n",
+    "    2027-01-06  earned      11m 40s  streak 2, tokens 2\n",
+    "    2027-01-07  open             0s  streak 2, tokens 2\n",
+  ].join("")
+  with_tool(() => {
+    expect run_command("in") == CommandResult { stdout: "{summary}\n" }
+    expect run_command("in --days") == CommandResult { stdout: "{summary}\n{dates}" }
+  })
+}
+
+fn advice_at(now: Str) -> Text {
+  printed = run_command("", input: valid.replace("2027-01-07T21:30:00-08:00", now)).stdout
+  printed.trim().cut_text("today: ").1 else panic("a report has a line for today")
+}
+
+test "the advice for today fits the hour and what's at stake" with scenarios {
+  with_tool(() => {
+    expect advice_at("2027-01-06T23:00:00-08:00") == "earned, and the next day begins in 1h"
+    expect advice_at("2027-01-07T20:00:00+09:00")
+      == "play 10m more within 4h; the streak is safe either way"
+    expect advice_at("2027-01-09T23:50:00-08:00")
+      == "play 10m more within 10m; missing it ends the streak"
+    expect advice_at("2027-01-10T23:50:01-08:00")
+      == "too late to earn, with 9m 59s left; there's no streak to lose"
   })
 }
 

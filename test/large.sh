@@ -20,7 +20,7 @@ for day in range(10_000):
 listener = '{"name":"heavy","now":"%sT23:00:00-05:00","plays":[%s]}' % (date, ",".join(plays[::-1]))
 print('{%s,"listeners":[%s]}' % (sys.argv[1], listener))
 END
-"$PROGRAM" heavy.json > out
+"$PROGRAM" --json heavy.json > out
 expect_text out '"current_streak":10000,'
 expect_text out '{"date":"2000-01-01","seconds":6120,'
 
@@ -29,5 +29,5 @@ cat > long.json <<END
 {$rules,"listeners":[{"name":"long","now":"9999-12-30T23:59:59Z",
  "plays":[{"start":"0000-01-02T00:00:00Z","seconds":9223372036854775807}]}]}
 END
-"$PROGRAM" long.json | head -c 500 > out
+"$PROGRAM" --json long.json | head -c 500 > out
 expect_text out '"current_streak":3652423,'
