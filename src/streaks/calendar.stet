@@ -23,6 +23,14 @@ pub fn Calendar.new(spans: [Span], now: ClockTime, minimum: Minimum) -> Calendar
     result.seconds_on(date) == spans.sum(span => tally.seconds_on(span, date))
   }
 
+  // Someone who leaves on Monday and lands across the date line on Wednesday hasn't missed Tuesday.
+  claim every i in 1..spans.size {
+    if spans[i].offset - spans[i - 1].offset >= 720
+        and spans[i].first_date() == spans[i - 1].last_date() + 2 {
+      result.mark(spans[i - 1].last_date() + 1) is :earned | :skipped
+    }
+  }
+
   seconds = tally.seconds_by_date(spans)
   earned = Set.of(seconds.filter_map((date, heard) => if heard >= minimum { date } else { none }))
   skipped = travel.skipped_dates(travel.crossings(spans, now), earned)

@@ -26,7 +26,11 @@ pub ClockTime is FromText {
   }
 }
 
-pub fn ClockTime.date(self) -> DayNumber { date_at(@instant, @offset) }
+pub fn ClockTime.date(self) -> DayNumber {
+  claim result * 86_400 <= @instant + @offset * 60 < (result + 1) * 86_400
+
+  date_at(@instant, @offset)
+}
 
 // Returns how many seconds remain until this clock's next midnight.
 pub fn ClockTime.seconds_left(self) -> Int {

@@ -10,9 +10,17 @@ pub data Play { start: ClockTime, seconds: Seconds }
 // The seconds from `start` up to but not including `end`, all heard on one clock.
 pub data Span { start: Instant, end: Instant, offset: Offset } where start < end
 
-pub fn Span.first_date(self) -> DayNumber { clock.date_at(@start, @offset) }
+pub fn Span.first_date(self) -> DayNumber {
+  claim result * 86_400 <= @start + @offset * 60 < (result + 1) * 86_400
 
-pub fn Span.last_date(self) -> DayNumber { clock.date_at(@end - 1, @offset) }
+  clock.date_at(@start, @offset)
+}
+
+pub fn Span.last_date(self) -> DayNumber {
+  claim result * 86_400 < @end + @offset * 60 <= (result + 1) * 86_400
+
+  clock.date_at(@end - 1, @offset)
+}
 
 pub spec fn is_played(plays: [Play], second: Int) -> Bool {
   any play in plays {

@@ -59,6 +59,14 @@ pub fn report(rules: Rules, plays: [Play], now: ClockTime) -> Report {
     }
   }
 
+  // A skipped date costs nothing.
+  claim every i in 1..result.days.size {
+    if result.days[i].status == :skipped {
+      result.days[i].streak == result.days[i - 1].streak
+        and result.days[i].tokens == result.days[i - 1].tokens
+    }
+  }
+
   lived = Calendar(timeline.merge(plays, now.instant), now, rules.daily_minimum_seconds)
   dates = lived.dates()
   marks = dates.map(date => lived.mark(date))
