@@ -91,7 +91,6 @@ proof fn stays_ahead(
   if i > 0 {
     stays_ahead(before, after, rules, was, now, i - 1)
     stays_sound(before, rules, was, i - 1)
-    stays_sound(after, rules, now, i - 1)
   }
 }
 
@@ -111,8 +110,6 @@ proof fn keeps_the_token(
 
   claim leads_by(now[i], was[i], 1, rules)
 
-  stays_sound(before, rules, was, i - 1)
-  stays_sound(after, rules, now, i - 1)
   if i == date + 1 {
     stays_ahead(before, after, rules, was, now, date)
   } else {
