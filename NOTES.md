@@ -18,7 +18,7 @@
 1. Seconds that I play on two devices at once count only once, and no second that I play is lost.
 2. A date that I skipped by traveling never breaks my streak, and never costs me a token.
 3. When a late upload proves that I earned a day, I get back any token spent on that day.
-4. Earning one more day never leaves me with a shorter streak or fewer tokens.
+4. Turning a day into an earned one never leaves me with a shorter streak or fewer tokens.
 5. My streak only breaks on a date that is over, that I missed, and that I had no token for.
 6. It makes no difference in what order my plays arrive, or how many times.
 
@@ -33,6 +33,8 @@
 - Plays don't say just when a clock jumped. The skipped date is the first that wasn't earned among
   the dates between the plays on either side of the jump, or else the date of the play before it, or
   else that of the play after it. The listener's clock now counts as a play after the last one.
+- So when a late upload earns the date that was taken as skipped, the skip moves to the next of
+  those dates, and it's that date's token that comes back.
 - A date that's lived twice is one day, and both visits add to it.
 - If the listener has flown back into an earlier date, that date is open again. A later date that
   they've already earned counts as soon as every date before it is earned or over.
