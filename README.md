@@ -57,8 +57,8 @@ of its length. [NOTES.md](NOTES.md) has the finer rules, and the open questions.
   date's total is the merged seconds that their clock shows on that date.
 - A date is earned exactly when its total reaches the minimum. It can't take a token or end a streak
   until it's over, and a streak only ends on a missed date with no token left.
-- If the clock jumps 12 hours or more between two plays that have one date between them, that date
-  isn't missed. A skipped date costs neither the streak nor a token, and a jump excuses at most one.
+- If the clock jumps forward by 12 hours or more from one merged play to the next, and one date lies
+  between them, that date isn't missed. A skipped date costs neither the streak nor a token.
 - If a date that took a token becomes earned, the listener has that token back. They stay a token
   ahead, or else at `max_held`, at least until they next miss a date.
 - Turning dates into earned ones never shortens the current or longest streak, or leaves fewer
@@ -67,8 +67,8 @@ of its length. [NOTES.md](NOTES.md) has the finer rules, and the open questions.
 ## What's only tested
 
 - Whole reports match a slow, hour-by-hour model on random histories. That covers how the steps
-  above are joined, which clock gets overlapping seconds, journeys with stopovers, milestones and
-  today's outlook.
+  above are joined, which clock gets overlapping seconds, journeys with stopovers, that a jump
+  excuses no more than one date, milestones and today's outlook.
 - The order of plays, and sending them twice, make no difference.
 - On one clock, a late upload never hurts, and lists the tokens that it returned.
 - A simulated traveler who listens on every date that they live through never misses one.
