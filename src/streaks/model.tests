@@ -1,65 +1,55 @@
 // Compares the library with a slow model, which is written from SPEC.md and NOTES.md and calls none
-// of the library's code. Everything here happens on the hour, so the model can go hour by hour.
+// of the library's code.
 import random
 import time { Date }
+import ./histories {
+  Grain, History, day_length, hour, next_midnight, on_the_hour, random_history, zones,
+}
 import ./streaks { ClockTime, Day, Milestone, Play, Report, Rules, Status, Today, TokenRules }
 
-const hour = 3600
-const zones = [-11, -10, -8, -5, 0, 1, 4, 11, 13, 14]
+// A stretch of one date in which the listener was seen, and the clock that they were on.
+data Sighting { start: Int, end: Int, offset: Int }
 
-data History { rules: Rules, plays: List<Play>, now: ClockTime }
+fn Sighting.date(self) -> Int { (@start + @offset * 60).floor_div(day_length) }
 
-fn on_the_hour(hours: Int, zone: Int) -> ClockTime {
-  ClockTime { instant: hours * hour, offset: zone * 60 }
-}
+// Cuts time wherever a play begins, ends or passes its midnight. Between two cuts every second is
+// alike, so the first one speaks for them all.
+fn sightings(history: History) -> List<Sighting> {
+  var cuts: List<Int> = [history.now.instant]
+  for play in history.plays {
+    var cut: Int = play.start.instant
+    end = play.start.instant + play.seconds
+    while cut < end {
+      cuts.push(cut)
+      cut = next_midnight(cut, play.start.offset)
+    }
 
-// Up to three weeks around the start of 1970, with overlaps, gaps, trips and wrong clocks.
-fn random_history(edit rng: random.Rng) -> History {
-  var plays = List<Play>(), hours = -100, zone = 0
-  end = hours + rng.below(500)
-  while hours < end {
-    if rng.chance(0.15) { zone = zones[rng.below(zones.size)] }
-    device_zone = if rng.chance(0.05) { zones[rng.below(zones.size)] } else { zone }
-    length = rng.below(if rng.chance(0.05) { 40 } else { 5 })
-    plays.push(Play { start: on_the_hour(hours, device_zone), seconds: length * hour })
-    hours += rng.below([3, 25, 25, 60][rng.below(4)])
+    cuts.push(end)
   }
 
-  if rng.chance(0.3) { zone = zones[rng.below(zones.size)] }
-  rng.shuffle(edit plays)
-  rules = Rules {
-    daily_minimum_seconds: (1 + rng.below(2)) * hour,
-    tokens: TokenRules { days_per_token: 1 + rng.below(3), max_held: rng.below(4) },
-    milestones: [7, 1, 3, 3],
-  }
-
-  History { rules, plays, now: on_the_hour(end + rng.below(40) - 10, zone) }
-}
-
-// An hour in which the listener was seen, and the clock that they were on.
-data Sighting { hours: Int, zone: Int }
-
-fn Sighting.date(self) -> Int { (@hours + @zone).floor_div(24) }
-
-fn hours_heard(history: History) -> List<Sighting> {
+  cuts = Set.of(cuts.filter(cut => cut <= history.now.instant)).keys().sorted()
   var heard = List<Sighting>()
-  for hours in -100..history.now.instant / hour {
-    playing = history.plays.filter(
-      play => play.start.instant <= hours * hour < play.start.instant + play.seconds
-    )
+  for i in 1..cuts.size {
+    start = cuts[i - 1]
+    playing =
+      history.plays.filter(play => play.start.instant <= start < play.start.instant + play.seconds)
     first = playing.min_by(play => (play.start.instant, play.start.offset)) else continue
-    heard.push(Sighting { hours, zone: first.start.offset / 60 })
+    heard.push(Sighting { start, end: cuts[i], offset: first.start.offset })
   }
 
   heard
+}
+
+fn seconds_on(heard: [Sighting], date: Int) -> Int {
+  heard.filter(seen => seen.date() == date).sum(seen => seen.end - seen.start)
 }
 
 fn dates_skipped(seen: [Sighting], earned: [Int]) -> List<Int> {
   var skipped = List<Int>(), journey_start = 0
   for to in 1..seen.size {
     for from in reverse journey_start..to {
-      if seen[to - 1].hours + 1 - seen[from + 1].hours > 24 { break }
-      if seen[to].zone - seen[from].zone < 12 { continue }
+      if seen[to - 1].end - seen[from + 1].start > 24 * hour { break }
+      if seen[to].offset - seen[from].offset < 12 * 60 { continue }
       var choices = List<Int>()
       for date in seen[from].date() + 1..seen[to].date() { choices.push(date) }
       choices.extend([seen[from].date(), seen[to].date()])
@@ -75,11 +65,15 @@ fn dates_skipped(seen: [Sighting], earned: [Int]) -> List<Int> {
 
 fn model(history: History) -> Report {
   rules = history.rules
-  heard = hours_heard(history)
-  now = Sighting { hours: history.now.instant / hour, zone: history.now.offset / 60 }
+  heard = sightings(history)
+  now = Sighting {
+    start: history.now.instant,
+    end: history.now.instant,
+    offset: history.now.offset,
+  }
+
   dates = heard.map(sighting => sighting.date())
-  earned =
-    dates.filter(date => dates.count(other => other == date) * hour >= rules.daily_minimum_seconds)
+  earned = dates.filter(date => seconds_on(heard, date) >= rules.daily_minimum_seconds)
   skipped = dates_skipped(heard + [now], earned)
 
   // Tokens are kept here as a purse of earned days, which a missed date pays from.
@@ -103,7 +97,7 @@ fn model(history: History) -> Report {
       purse = 0
     }
 
-    seconds = dates.count(other => other == date) * hour
+    seconds = seconds_on(heard, date)
     days.push(Day {
       date: Date.from_day_number(date),
       seconds,
@@ -128,7 +122,7 @@ fn model(history: History) -> Report {
     today: Today {
       date: today.date,
       seconds_needed: max(rules.daily_minimum_seconds - today.seconds, 0),
-      seconds_left: (24 - (now.hours + now.zone).floor_mod(24)) * hour,
+      seconds_left: next_midnight(now.start, now.offset) - now.start,
       outlook: match today.status {
         _ if streak == 0 => :no_streak
         :open if purse >= price => :spends_token
@@ -140,29 +134,15 @@ fn model(history: History) -> Report {
   }
 }
 
-fn History.report(self) -> Report { streaks.report(@rules, @plays, @now) }
-
 test "a report matches the model" (seed: u32) {
   var rng = random.new(seed)
-  history = random_history(edit rng)
+  history = random_history(edit rng, each(Grain.all))
   expect history.report() == model(history)
-}
-
-test "the random histories reach every status and outlook" {
-  var rng = random.new(1)
-  reports = List.filled_by(100, _ => random_history(edit rng).report())
-  for status in Status.all {
-    expect reports.count(report => report.days.any(day => day.status == status)) >= 10
-  }
-
-  for outlook in streaks.Outlook.all {
-    expect reports.count(report => report.today.outlook == outlook) >= 5
-  }
 }
 
 test "neither the order of plays nor sending them twice makes a difference" (seed: u32) {
   var rng = random.new(seed)
-  history = random_history(edit rng)
+  history = random_history(edit rng, each(Grain.all))
   var resent = history.plays + history.plays.filter(_ => rng.chance(0.5))
   rng.shuffle(edit resent)
   expect History { ..history, plays: resent }.report() == history.report()
@@ -170,7 +150,7 @@ test "neither the order of plays nor sending them twice makes a difference" (see
 
 test "on one clock, a late upload never hurts, and returns each token that it should" (seed: u32) {
   var rng = random.new(seed)
-  History { rules, plays, now } = random_history(edit rng)
+  History { rules, plays, now } = random_history(edit rng, each(Grain.all))
   at_home =
     plays.map(play => Play { ..play, start: ClockTime { ..play.start, offset: now.offset } })
   known = at_home[at_home.size / 4..]
@@ -193,13 +173,13 @@ test "someone who listens on every date that they live through never misses one"
   var rng = random.new(seed), lived = Map<Int, List<Sighting>>(), zone = 0
   for hours in 0..600 {
     if hours % 75 == 74 { zone = zones[rng.below(zones.size)] }
-    here = Sighting { hours, zone }
+    here = Sighting { start: hours * hour, end: (hours + 1) * hour, offset: zone * 60 }
     lived.get_or_insert(here.date(), []).push(here)
   }
 
   plays = lived.values().map(chances => {
     chosen = chances[rng.below(chances.size)]
-    Play { start: on_the_hour(chosen.hours, chosen.zone), seconds: hour }
+    Play { start: ClockTime { instant: chosen.start, offset: chosen.offset }, seconds: hour }
   })
 
   rules = Rules {

@@ -1,0 +1,139 @@
+// Makes up listeners for the random tests.
+import random
+import ./streaks { ClockTime, Play, Report, Rules, TokenRules }
+
+pub const hour = 3600
+pub const day_length = 24 * hour
+pub const zones = [-11, -10, -8, -5, 0, 1, 4, 11, 13, 14]
+
+// In minutes. From -09:30, +02:30 is a jump of just 12 hours and +02:29 isn't. The last two are the
+// furthest that a clock may be from UTC.
+pub const odd_offsets = [-660, -570, -480, -210, 0, 149, 150, 330, 345, 765, 840, -1439, 1439]
+
+pub data History { rules: Rules, plays: List<Play>, now: ClockTime }
+
+pub fn History.report(self) -> Report { streaks.report(@rules, @plays, @now) }
+
+pub type Grain = hours | seconds
+
+// Up to three weeks around the start of 1970, with overlaps, gaps, trips and wrong clocks.
+pub fn random_history(edit rng: random.Rng, grain: Grain) -> History {
+  match grain {
+    :hours => history_on_the_hour(edit rng)
+    :seconds => history_to_the_second(edit rng)
+  }
+}
+
+pub fn on_the_hour(hours: Int, zone: Int) -> ClockTime {
+  ClockTime { instant: hours * hour, offset: zone * 60 }
+}
+
+pub fn one_of(edit rng: random.Rng, choices: [Int]) -> Int { choices[rng.below(choices.size)] }
+
+// Returns the first midnight after this instant, on a clock with this offset.
+pub fn next_midnight(instant: Int, offset: Int) -> Int {
+  instant + day_length - (instant + offset * 60).floor_mod(day_length)
+}
+
+// Whole hours make for many ties.
+fn history_on_the_hour(edit rng: random.Rng) -> History {
+  var plays = List<Play>(), hours = -100, zone = 0
+  end = hours + rng.below(500)
+  while hours < end {
+    if rng.chance(0.15) { zone = one_of(edit rng, zones) }
+    device_zone = if rng.chance(0.05) { one_of(edit rng, zones) } else { zone }
+    length = rng.below(if rng.chance(0.05) { 40 } else { 5 })
+    plays.push(Play { start: on_the_hour(hours, device_zone), seconds: length * hour })
+    hours += rng.below(one_of(edit rng, [3, 25, 25, 60]))
+  }
+
+  if rng.chance(0.3) { zone = one_of(edit rng, zones) }
+  rng.shuffle(edit plays)
+  rules = random_rules(edit rng, (1 + rng.below(2)) * hour)
+  History { rules, plays, now: on_the_hour(end + rng.below(40) - 10, zone) }
+}
+
+// Times and lengths keep landing on a limit, or a second to either side of it.
+fn history_to_the_second(edit rng: random.Rng) -> History {
+  minimum = one_of(edit rng, [1, 2, 600, 600, 600, 1801, 1801, day_length])
+  var plays = List<Play>(), start = -100 * hour, offset = one_of(edit rng, odd_offsets)
+  end = start + rng.below(500 * hour)
+  while start < end {
+    if rng.chance(0.2) { offset = one_of(edit rng, odd_offsets) }
+    device_offset = if rng.chance(0.05) { one_of(edit rng, odd_offsets) } else { offset }
+    length =
+      one_of(edit rng, [0, minimum / 2, minimum, minimum, minimum, minimum + rng.below(hour)])
+    seconds = max(near(edit rng, length), 0)
+    if rng.chance(0.25) {
+      before_midnight = one_of(edit rng, [0, seconds, minimum])
+      start = near(edit rng, next_midnight(start, device_offset) - before_midnight)
+    }
+
+    plays.push(Play { start: ClockTime { instant: start, offset: device_offset }, seconds })
+    pause = one_of(edit rng, [
+      0,
+      seconds,
+      day_length - minimum,  // This fills the 24 hours that a stopover may take.
+      rng.below(25 * hour),
+      rng.below(25 * hour),
+      rng.below(60 * hour),
+    ])
+
+    start += near(edit rng, pause)
+  }
+
+  if rng.chance(0.3) { offset = one_of(edit rng, odd_offsets) }
+  last = plays.last()?.start.instant else end
+  now = one_of(edit rng, [last, last + minimum, next_midnight(last, offset), end, end])
+  rng.shuffle(edit plays)
+  History {
+    rules: random_rules(edit rng, minimum),
+    plays,
+    now: ClockTime { instant: near(edit rng, now), offset },
+  }
+}
+
+fn near(edit rng: random.Rng, value: Int) -> Int { value + one_of(edit rng, [-1, 0, 0, 1]) }
+
+fn random_rules(edit rng: random.Rng, daily_minimum_seconds: Int) -> Rules {
+  Rules {
+    daily_minimum_seconds,
+    tokens: TokenRules { days_per_token: 1 + rng.below(3), max_held: rng.below(4) },
+    milestones: [7, 1, 3, 3],
+  }
+}
+
+fn sample(grain: Grain) -> List<History> {
+  var rng = random.new(1)
+  List.filled_by(100, _ => random_history(edit rng, grain))
+}
+
+test "the random histories reach every status and outlook" {
+  reports = sample(each(Grain.all)).map(history => history.report())
+  for status in streaks.Status.all {
+    expect reports.count(report => report.days.any(day => day.status == status)) >= 10
+  }
+
+  for outlook in streaks.Outlook.all {
+    expect reports.count(report => report.today.outlook == outlook) >= 5
+  }
+}
+
+test "the histories to the second reach each limit, and a second to either side" {
+  histories = sample(:seconds).filter(history => history.rules.daily_minimum_seconds >= 600)
+  over = each(-1, 0, 1)
+  expect 10 <= histories.count(
+    history => history.report().days
+      .any(day => day.seconds == history.rules.daily_minimum_seconds + over)
+  )
+
+  expect 10 <= histories.count(
+    history => history.plays.any(
+      play => play.start.offset % 60 != 0
+        and play.start.instant + play.seconds
+          == next_midnight(play.start.instant, play.start.offset) + over
+    )
+  )
+
+  expect histories.any(history => (history.report().today.seconds_left + over) % day_length == 0)
+}
