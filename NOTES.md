@@ -35,6 +35,8 @@
   else that of the play after it. The listener's clock now counts as a play after the last one.
 - So when a late upload earns the date that was taken as skipped, the skip moves to the next of
   those dates, and it's that date's token that comes back.
+- Tokens are listed as returned date by date. If the same upload shows that another date wasn't
+  skipped after all, that date takes a token, so the number held may not go up.
 - A date that's lived twice is one day, and both visits add to it.
 - If the listener has flown back into an earlier date, that date is open again. A later date that
   they've already earned counts as soon as every date before it is earned or over.

@@ -5,7 +5,9 @@ import time { Date }
 import ./histories {
   Grain, History, day_length, hour, next_midnight, on_the_hour, random_history, zones,
 }
-import ./streaks { ClockTime, Day, Milestone, Play, Report, Rules, Status, Today, TokenRules }
+import ./streaks {
+  ClockTime, Day, Milestone, Play, Report, Rules, Status, Today, TokenRules, Upload,
+}
 
 // A stretch of one date in which the listener was seen, and the clock that they were on.
 data Sighting { start: Int, end: Int, offset: Int }
@@ -165,6 +167,56 @@ test "on one clock, a late upload never hurts, and returns each token that it sh
   won = after.days.filter(day => day.seconds >= rules.daily_minimum_seconds).map(day => day.date)
   spent = before.days.filter(day => day.status == :covered).map(day => day.date)
   expect uploaded.tokens_returned == spent.filter(date => won.has(date))
+}
+
+fn dates_with(report: Report, statuses: [Status]) -> List<Date> {
+  report.days.filter(day => statuses.has(day.status)).map(day => day.date)
+}
+
+// Holds back the plays of one device, those made on one clock, or those of a few days offline.
+fn split_off_late(edit rng: random.Rng, plays: [Play]) -> (List<Play>, List<Play>) {
+  chosen = rng.choice(plays) else return ([], [])
+  way = rng.below(3)
+  var known = List<Play>(), late = List<Play>()
+  for play in plays {
+    is_late = match way {
+      0 => rng.chance(0.3)
+      1 => play.start.offset == chosen.start.offset
+      else => 0 <= play.start.instant - chosen.start.instant < 3 * day_length
+    }
+
+    if is_late { late.push(play) } else { known.push(play) }
+  }
+
+  (known, late)
+}
+
+test "on any clocks, a late upload counts as on time, and lists the tokens returned" (seed: u32) {
+  var rng = random.new(seed)
+  history = random_history(edit rng, each(Grain.all))
+  (known, late) = split_off_late(edit rng, history.plays)
+  before = model(History { ..history, plays: known })
+  after = model(history)
+  excused = dates_with(after, [:earned, :skipped])
+  expect streaks.upload(history.rules, known, late, history.now) == Upload {
+    report: after,
+    tokens_returned: dates_with(before, [:covered]).filter(date => excused.has(date)),
+  }
+}
+
+test "the late uploads win tokens back from trips, both by earning a date and by skipping it" {
+  var rng = random.new(1), won_back = List<Status>()
+  grain = each(Grain.all)
+  for _ in 0..300 {
+    History { rules, plays, now } = random_history(edit rng, grain)
+    (known, late) = split_off_late(edit rng, plays)
+    if late.all(play => play.start.offset == now.offset) { continue }
+    Upload { report, tokens_returned } = streaks.upload(rules, known, late, now)
+    won_back.extend(report.days.filter(day => tokens_returned.has(day.date)).map(day => day.status))
+  }
+
+  expect won_back.count(status => status == :earned) >= 20
+  expect won_back.count(status => status == :skipped) >= 5
 }
 
 // This knows nothing of how skipped dates are found. It follows a traveler whose clock changes at

@@ -118,6 +118,30 @@ test "a late upload that shows a trip returns the token for the skipped date" {
   expect statuses(uploaded.report) == [:earned, :earned, :earned, :skipped, :earned]
 }
 
+test "a late upload from the far side of a trip returns its token" {
+  known = daily([1, 2, 3]) + [play("2027-01-06T09:00:00+12:45", 600)]
+  now = at("2027-01-06T20:00:00+12:45")
+  expect statuses(report(rules, known, now))[3..] == [:skipped, :covered, :earned]
+
+  // The last second of the play is still on January 5. A second later, the day falls short.
+  uploaded = upload(rules, known, [play("2027-01-05T23:50:00+12:45", 600)], now)
+  expect uploaded.tokens_returned == [date("2027-01-05")]
+  expect (uploaded.report.current_streak, uploaded.report.tokens) == (5, 1)
+
+  too_late = upload(rules, known, [play("2027-01-05T23:50:01+12:45", 600)], now)
+  expect too_late.tokens_returned.is_empty()
+  expect (too_late.report.current_streak, too_late.report.tokens) == (4, 0)
+}
+
+test "a late play that shows a later departure moves the token to the date spent at home" {
+  known = daily([1, 2, 3]) + [play("2027-01-06T10:00:00+11:00", 600)]
+  now = at("2027-01-06T20:00:00+11:00")
+  uploaded = upload(rules, known, [play("2027-01-04T12:00:00-08:00", 180)], now)
+  expect statuses(uploaded.report)[3..] == [:covered, :skipped, :earned]
+  expect uploaded.tokens_returned == [date("2027-01-05")]
+  expect uploaded.report.tokens == report(rules, known, now).tokens
+}
+
 test "a returned token doesn't go over the limit" {
   known = daily([1, 2, 3, 4, 5, 6, 8, 9, 10])
   uploaded = upload(rules, known, daily([7]), at("2027-01-10T20:00:00-08:00"))
