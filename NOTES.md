@@ -21,6 +21,8 @@
 4. Turning a day into an earned one never leaves me with a shorter streak or fewer tokens.
 5. My streak only breaks on a date that is over, that I missed, and that I had no token for.
 6. It makes no difference in what order my plays arrive, or how many times.
+7. What I'm told about today comes true: midnight brings what the outlook said if I play nothing
+   more, and playing the seconds needed in the time left earns the day.
 
 ## Other rules
 - A play belongs to the clock that it began on, and is split at that clock's midnight.
@@ -40,6 +42,9 @@
 - A date that's lived twice is one day, and both visits add to it.
 - If the listener has flown back into an earlier date, that date is open again. A later date that
   they've already earned counts as soon as every date before it is earned or over.
+- Until a traveler plays something on their new clock, a midnight can move the skip from the date
+  that they left to the date that has just ended. The outlook allows for that, and then goes by the
+  streak and the tokens that they had on the date that they left.
 - Seconds after `now` don't count yet. A play of no seconds is ignored, and so is its clock.
 - Fractions of a second in a time are dropped.
 - A time has to be at least a day inside the years 0 to 9999, so that it has a date on every clock.

@@ -15,6 +15,7 @@ pub data Calendar {
   minimum: Minimum,
   seconds: Map<DayNumber, Int>,
   skipped: Set<DayNumber>,
+  at_stake: DayNumber,  // The date that's missed at midnight, if today is still open then.
 }
 
 pub fn Calendar.new(spans: [Span], now: ClockTime, minimum: Minimum) -> Calendar {
@@ -34,7 +35,21 @@ pub fn Calendar.new(spans: [Span], now: ClockTime, minimum: Minimum) -> Calendar
   seconds = tally.seconds_by_date(spans)
   earned = Set.of(seconds.filter_map((date, heard) => if heard >= minimum { date } else { none }))
   skipped = travel.skipped_dates(travel.crossings(spans, now), earned)
-  Calendar { today: now.date(), minimum, seconds, skipped }
+  at_stake = date_losing_its_skip(spans, now, earned, skipped) else now.date()
+  Calendar { today: now.date(), minimum, seconds, skipped, at_stake }
+}
+
+// Until a traveler plays something on their new clock, each midnight makes their journey look a
+// date longer. That can move its skip from the date that they left to the one that has just ended.
+fn date_losing_its_skip(
+  spans: [Span],
+  now: ClockTime,
+  earned: Set<DayNumber>,
+  skipped: Set<DayNumber>,
+) -> DayNumber? {
+  if (try spans.last()).offset == now.offset { return none }
+  tonight = travel.skipped_dates(travel.crossings(spans, try now.midnight()), earned)
+  skipped.keys().first_where(date => not tonight.has(date))
 }
 
 pub fn Calendar.seconds_on(self, date: DayNumber) -> Int { @seconds.get(date) else 0 }

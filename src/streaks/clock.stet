@@ -40,6 +40,11 @@ pub fn ClockTime.seconds_left(self) -> Int {
   midnight_after(@date(), @offset) - @instant
 }
 
+// Returns this clock's next midnight, unless that's past the last instant.
+pub fn ClockTime.midnight(self) -> ClockTime? {
+  ClockTime { ..self, instant: try Instant.of(@instant + @seconds_left()) }
+}
+
 // Returns the date that a clock with this offset shows at this instant.
 pub fn date_at(instant: Instant, offset: Offset) -> DayNumber {
   claim result * 86_400 <= instant + offset * 60 < (result + 1) * 86_400

@@ -111,6 +111,10 @@ fn model(history: History) -> Report {
     if status == :open { break }
   }
 
+  // Midnight may move a skip, and then it's the date that loses it that needs a token.
+  midnight = next_midnight(now.start, now.offset)
+  tonight = dates_skipped(heard + [Sighting { ..now, start: midnight, end: midnight }], earned)
+  due = skipped.first_where(date => not tonight.has(date)) else now.date()
   today = days[now.date() - ends[0]]
   Report {
     current_streak: streak,
@@ -124,10 +128,11 @@ fn model(history: History) -> Report {
     today: Today {
       date: today.date,
       seconds_needed: max(rules.daily_minimum_seconds - today.seconds, 0),
-      seconds_left: next_midnight(now.start, now.offset) - now.start,
+      seconds_left: midnight - now.start,
       outlook: match today.status {
         _ if streak == 0 => :no_streak
-        :open if purse >= price => :spends_token
+        :open if days[due - ends[0]].streak == 0 => :safe
+        :open if days[due - ends[0]].tokens > 0 => :spends_token
         :open => :streak_ends
         else => :safe
       },

@@ -80,6 +80,7 @@ pub fn report(rules: Rules, plays: [Play], now: ClockTime) -> Report {
   })
 
   standing = standings[dates.size]
+  at_stake = standings[lived.at_stake - dates[0]]
   Report {
     current_streak: standing.streak,
     longest_streak: standing.longest,
@@ -89,7 +90,7 @@ pub fn report(rules: Rules, plays: [Play], now: ClockTime) -> Report {
       date: Date.from_day_number(lived.today),
       seconds_needed: max(lived.minimum - lived.seconds_on(lived.today), 0),
       seconds_left: now.seconds_left(),
-      outlook: outlook(lived.mark(lived.today), standing),
+      outlook: outlook(lived.mark(lived.today), standing.streak, at_stake),
     },
     days,
   }
@@ -132,8 +133,9 @@ fn milestones_reached(lengths: [Length], days: [Day]) -> List<Milestone> {
   reached
 }
 
-fn outlook(today: Mark, standing: Standing) -> Outlook {
-  if standing.streak == 0 { return :no_streak }
-  if today != :open { return :safe }
-  if standing.tokens > 0 { :spends_token } else { :streak_ends }
+// `at_stake` is where the listener stood before the date that midnight would make a missed one.
+fn outlook(today: Mark, streak: Count, at_stake: Standing) -> Outlook {
+  if streak == 0 { return :no_streak }
+  if today != :open or at_stake.streak == 0 { return :safe }
+  if at_stake.tokens > 0 { :spends_token } else { :streak_ends }
 }

@@ -1,0 +1,99 @@
+// Checks what a report says about today against the reports that come after it.
+import random
+import ./helpers { at, play }
+import ./histories { Grain, History, random_history }
+import ./streaks { ClockTime, Outlook, Play, Report, Rules, TokenRules }
+
+// Cuts off whatever would still be playing, or hasn't begun.
+fn History.stopped(self) -> History {
+  plays = @plays.map(heard => Play {
+    ..heard,
+    seconds: (@now.instant - heard.start.instant).clamp(0, heard.seconds),
+  })
+
+  History { ..self, plays }
+}
+
+fn History.later(self, seconds: Int) -> History {
+  History { ..self, now: ClockTime { ..@now, instant: @now.instant + seconds } }
+}
+
+fn History.after_playing(self, seconds: Int) -> History {
+  History { ..@later(seconds), plays: @plays + [Play { start: @now, seconds }] }
+}
+
+fn tokens_spent(report: Report) -> Int { report.days.count(day => day.status == :covered) }
+
+fn streaks_ended(report: Report) -> Int {
+  var ended = 0
+  for i in 1..report.days.size {
+    if report.days[i].streak < report.days[i - 1].streak { ended += 1 }
+  }
+
+  ended
+}
+
+fn expect_outlook_to_come_true(history: History) {
+  report = history.report()
+  expect history.later(report.today.seconds_left - 1).report().days == report.days
+
+  midnight = history.later(report.today.seconds_left).report()
+  expect midnight.today.date == report.today.date.plus_days(1)
+
+  spent = tokens_spent(midnight) - tokens_spent(report)
+  ended = streaks_ended(midnight) - streaks_ended(report)
+  is_kept = midnight.current_streak >= report.current_streak > 0
+  match report.today.outlook {
+    :safe => expect (spent, ended) == (0, 0) and is_kept and midnight.tokens >= report.tokens
+    :spends_token => expect (spent, ended) == (1, 0) and is_kept
+    :streak_ends => expect (spent, ended) == (0, 1) and report.current_streak > 0
+    :no_streak => expect (spent, ended) == (0, 0) and report.current_streak == 0
+  }
+}
+
+test "with no more plays, midnight brings what the outlook said" (seed: u32) {
+  var rng = random.new(seed)
+  expect_outlook_to_come_true(random_history(edit rng, each(Grain.all)).stopped())
+}
+
+test "playing the seconds needed earns the day, and a second less doesn't" (seed: u32) {
+  var rng = random.new(seed)
+  history = random_history(edit rng, each(Grain.all)).stopped()
+  before = history.report()
+  today = before.today
+  if today.seconds_needed == 0 { return }
+
+  // With too little time left, even playing until midnight falls short.
+  too_little = history.after_playing(min(today.seconds_needed - 1, today.seconds_left)).report()
+  expect too_little.days.all(day => day.date != today.date or day.status != :earned)
+  if today.seconds_needed > today.seconds_left { return }
+
+  after = history.after_playing(today.seconds_needed).report()
+  expect after.days.any(day => day.date == today.date and day.status == :earned)
+  expect after.current_streak > before.current_streak
+  expect after.tokens >= before.tokens
+}
+
+// Auckland, back into January 3 in Honolulu, and on to Auckland again. Once January 5 has gone by
+// in silence it's the date that was skipped, and January 3 falls due in its place.
+fn there_and_back(earned_first: [Int], days_per_token: Int) -> History {
+  plays = earned_first.map(day => play("2027-01-0{day}T12:00:00+13:00", 600))
+    + [play("2027-01-04T01:00:00+13:00", 600), play("2027-01-03T12:00:00-10:00", 180)]
+  rules = Rules { daily_minimum_seconds: 600, tokens: TokenRules { days_per_token, max_held: 1 } }
+  History { rules, plays, now: at("2027-01-05T15:00:00+13:00") }
+}
+
+test "the outlook doesn't count on a token that came after the date that falls due" {
+  (days_per_token, outlook) = each((2, Outlook.spends_token), (3, Outlook.streak_ends))
+  history = there_and_back([1, 2], days_per_token)
+  report = history.report()
+  expect report.days.map(day => day.status) == [:earned, :earned, :skipped, :earned, :open]
+  expect (report.tokens, report.today.outlook) == (1, outlook)
+  expect_outlook_to_come_true(history)
+}
+
+test "a streak that began after the date that falls due is safe" {
+  history = there_and_back([], each(1, 3))
+  expect history.report().today.outlook == :safe
+  expect_outlook_to_come_true(history)
+}
