@@ -22,10 +22,42 @@ pub fn Span.last_date(self) -> DayNumber {
   clock.date_at(@end - 1, @offset)
 }
 
+pub spec fn Play.covers(self, second: Int) -> Bool {
+  @start.instant <= second < @start.instant + @seconds
+}
+
 pub spec fn is_played(plays: [Play], second: Int) -> Bool {
-  any play in plays {
-    play.start.instant <= second < play.start.instant + play.seconds
+  any play in plays { play.covers(second) }
+}
+
+// Whether this play gets the second: no other that covers it began earlier, or at once further
+// west.
+pub spec fn Play.gets(self, second: Int, plays: [Play]) -> Bool {
+  @covers(second) and every other in plays {
+    if other.covers(second) {
+      @start.instant < other.start.instant
+        or (@start.instant == other.start.instant and @start.offset <= other.start.offset)
+    }
   }
+}
+
+// Whether the second was played, and belongs to a clock with this offset.
+pub spec fn is_on_clock(plays: [Play], second: Int, offset: Int) -> Bool {
+  any play in plays { play.start.offset == offset and play.gets(second, plays) }
+}
+
+// Whether the spans are in order, and hold just the seconds played before `now`, each on its clock.
+pub spec fn is_timeline(spans: [Span], plays: [Play], now: Int) -> Bool {
+  (every i in 1..spans.size { spans[i - 1].end <= spans[i].start })
+    and (every span in spans {
+      span.end <= now
+        and every second in span.start..span.end { is_on_clock(plays, second, span.offset) }
+    })
+    and every second: Instant {
+      if second < now and is_played(plays, second) {
+        any span in spans { span.start <= second < span.end }
+      }
+    }
 }
 
 // Returns how many of the spans count this second.
@@ -41,6 +73,7 @@ pub fn merge(plays: [Play], now: Instant) -> List<Span> {
   }
 
   claim every i in 1..result.size { result[i - 1].end <= result[i].start }
+  claim is_timeline(result, plays, now)
 
   // The offset breaks ties, so that the order of arrival never decides a second's date.
   in_order = plays.sorted_by(play => (play.start.instant, play.start.offset))
@@ -53,6 +86,11 @@ pub fn merge(plays: [Play], now: Instant) -> List<Span> {
 
     invariant every span in spans { span.end <= spans[spans.size - 1].end }
 
+    invariant every span in spans {
+      span.end <= now
+        and every second in span.start..span.end { is_on_clock(plays, second, span.offset) }
+    }
+
     // From where the next play begins to the end of the last span, every second is counted already.
     invariant if spans.last() is some(latest) and at < in_order.size {
       every second: Instant {
@@ -64,6 +102,11 @@ pub fn merge(plays: [Play], now: Instant) -> List<Span> {
     if began >= now { continue }
     start = if spans.last() is some(latest) { max(began, latest.end) } else { began }
     end = began + min(play.seconds, now - began)
+    prove every second in start..end { times_counted(spans, second) == 0 }
+    prove every second in start..end { not is_played(in_order[..at], second) }
+    prove every second in start..end { play.gets(second, in_order) }
+    prove every second in start..end { play.gets(second, plays) }
+    prove plays.has(play)
     if start < end { spans.push(Span { start, end, offset: play.start.offset }) }
   }
 

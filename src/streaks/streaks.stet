@@ -1,9 +1,10 @@
 // Daily listening streaks. This module is all that a caller needs, starting with `report`.
 //
 // Nothing is kept between calls and no clock is read: a report depends only on its arguments.
-import time { Date }
+import time { Date, DayNumber }
 import ./calendar { Calendar, Mark }
 import ./clock
+import ./heard { seconds_heard }
 import ./ledger { Count, Length, Standing }
 import ./plays as timeline
 
@@ -43,6 +44,11 @@ pub data Day { date: Date, seconds: Int, status: Status, streak: Count, tokens: 
 
 // Reports on one listener. The plays may be in any order, and `now` is on the listener's clock.
 pub fn report(rules: Rules, plays: [Play], now: ClockTime) -> Report {
+  // Each second that was played counts once, on the date that its clock showed.
+  claim every day in result.days {
+    day.seconds == seconds_heard(plays, now.instant, day.date.day_number())
+  }
+
   // A date counts exactly when it has the minimum, and is only held against the listener once it's
   // over.
   claim every day in result.days {
@@ -67,7 +73,14 @@ pub fn report(rules: Rules, plays: [Play], now: ClockTime) -> Report {
     }
   }
 
-  lived = Calendar(timeline.merge(plays, now.instant), now, rules.daily_minimum_seconds)
+  spans = timeline.merge(plays, now.instant)
+  lived = Calendar(spans, now, rules.daily_minimum_seconds)
+  prove every date: DayNumber {
+    lived.seconds_on(date) == seconds_heard(plays, now.instant, date)
+  } by {
+    heard.timeline_adds_up(spans, plays, now.instant, date)
+  }
+
   dates = lived.dates()
   marks = dates.map(date => lived.mark(date))
   standings = ledger.replay(marks, rules.tokens)

@@ -1,0 +1,100 @@
+// Says what a date's listening is, second by second, and proves that a timeline adds up to that.
+// Nothing here runs.
+import ./plays { Play, Span, is_on_clock, is_played, is_timeline }
+import ./tally
+
+const first_instant = -62_167_132_800
+
+// Returns the date that a clock with this offset shows during this second.
+pub spec fn date_shown(second: Int, offset: Int) -> Int { (second + offset * 60).floor_div(86_400) }
+
+// Whether the second was played, and the clock of the play that gets it shows this date.
+pub spec fn counts_toward(plays: [Play], second: Int, date: Int) -> Bool {
+  any play in plays {
+    play.gets(second, plays) and date_shown(second, play.start.offset) == date
+  }
+}
+
+// Returns how many of the seconds before `now` count toward this date. It counts seconds and not
+// plays, so one that's played on two devices can't count twice.
+pub spec fn seconds_heard(plays: [Play], now: Int, date: Int) -> Int {
+  seconds_between(plays, first_instant, now, date)
+}
+
+pub spec fn seconds_between(plays: [Play], from: Int, until: Int, date: Int) -> Int {
+  range_list(from, until).count(second => counts_toward(plays, second, date))
+}
+
+pub proof fn timeline_adds_up(spans: [Span], plays: [Play], now: Int, date: Int) {
+  require is_timeline(spans, plays, now), first_instant <= now <= 253_402_214_399
+
+  claim spans.sum(span => tally.seconds_on(span, date)) == seconds_heard(plays, now, date)
+
+  first_spans_add_up(spans, plays, now, date, spans.size)
+}
+
+// The first spans hold all that was heard before the next one starts.
+proof fn first_spans_add_up(spans: [Span], plays: [Play], now: Int, date: Int, count: Int) {
+  require is_timeline(spans, plays, now), first_instant <= now <= 253_402_214_399
+  require 0 <= count <= spans.size
+
+  spec until = if count < spans.size { spans[count].start } else { now }
+  claim spans[..count].sum(span => tally.seconds_on(span, date))
+    == seconds_heard(plays, until, date)
+
+  spec from = if count > 0 { spans[count - 1].end } else { first_instant }
+  gap_is_silent(spans, plays, now, count)
+  silence_adds_nothing(plays, from, until, date)
+  if count > 0 {
+    spec span = spans[count - 1]
+    first_spans_add_up(spans, plays, now, date, count - 1)
+    one_clock_adds_up(plays, span.start, span.end, span.offset, date)
+    splits(plays, first_instant, span.start, span.end, date)
+    splits(plays, first_instant, span.end, until, date)
+  }
+}
+
+// Nothing was played between the span at this position and the one before it.
+pub proof fn gap_is_silent(spans: [Span], plays: [Play], now: Int, at: Int) {
+  require is_timeline(spans, plays, now), first_instant <= now <= 253_402_214_399
+  require 0 <= at <= spans.size
+
+  spec from = if at > 0 { spans[at - 1].end } else { first_instant }
+  spec until = if at < spans.size { spans[at].start } else { now }
+  claim every second in from..until { not is_played(plays, second) }
+
+  prove every i in 0..spans.size {
+    every j in i + 1..spans.size { spans[i].end <= spans[j].start }
+  }
+}
+
+pub proof fn silence_adds_nothing(plays: [Play], from: Int, until: Int, date: Int) {
+  require every second in from..until { not is_played(plays, second) }
+
+  claim seconds_between(plays, from, until, date) == 0
+}
+
+pub proof fn one_clock_adds_up(plays: [Play], from: Int, until: Int, offset: Int, date: Int) {
+  require from <= until, every second in from..until { is_on_clock(plays, second, offset) }
+
+  claim seconds_between(plays, from, until, date) == max(
+    0,
+    min(until + offset * 60, (date + 1) * 86_400) - max(from + offset * 60, date * 86_400),
+  )
+  decreases until - from
+
+  if from < until {
+    one_clock_adds_up(plays, from, until - 1, offset, date)
+    prove is_on_clock(plays, until - 1, offset)
+    prove counts_toward(plays, until - 1, date) == (date_shown(until - 1, offset) == date)
+  }
+}
+
+pub proof fn splits(plays: [Play], from: Int, middle: Int, until: Int, date: Int) {
+  require from <= middle <= until
+
+  claim seconds_between(plays, from, until, date)
+    == seconds_between(plays, from, middle, date) + seconds_between(plays, middle, until, date)
+
+  range_list_join(from, middle, until)
+}
