@@ -69,7 +69,14 @@ pub fn Calendar.mark(self, date: DayNumber) -> Mark {
 // that ran through it might have to be taken back.
 pub fn Calendar.dates(self) -> List<DayNumber> {
   claim not result.is_empty() and result[0] <= @today <= result[result.size - 1]
-  claim every i in 1..result.size { result[i] == result[i - 1] + 1 }
+  claim every i in 0..result.size { result[i] == result[0] + i }
+  claim every i in 0..result.size - 1 { @mark(result[i]) != :open }
+  claim every date: DayNumber {
+    if @seconds_on(date) > 0 {
+      result[0] <= date
+        and (date <= result[result.size - 1] or @mark(result[result.size - 1]) == :open)
+    }
+  }
 
   heard_on = @seconds.keys()
   first = min(@today, heard_on.min() else @today)
@@ -77,6 +84,7 @@ pub fn Calendar.dates(self) -> List<DayNumber> {
   var dates = List<DayNumber>()
   for date in first..last + 1 {
     invariant dates.size == date - first and every i in 0..dates.size { dates[i] == first + i }
+    invariant every listed in dates { @mark(listed) != :open }
 
     dates.push(date)
     if @mark(date) == :open { break }

@@ -1,6 +1,8 @@
 // Daily listening streaks. This module is all that a caller needs, starting with `report`.
 //
 // Nothing is kept between calls and no clock is read: a report depends only on its arguments.
+part terms, proofs/days
+
 import time { Date, DayNumber }
 import ./calendar { Calendar, Mark }
 import ./clock
@@ -44,6 +46,22 @@ pub data Day { date: Date, seconds: Int, status: Status, streak: Count, tokens: 
 
 // Reports on one listener. The plays may be in any order, and `now` is on the listener's clock.
 pub fn report(rules: Rules, plays: [Play], now: ClockTime) -> Report {
+  // No date with any listening is left out, unless it has to wait for an open one.
+  claim is_run_of_dates(result.days, now.date())
+  claim every date: DayNumber {
+    if seconds_heard(plays, now.instant, date) > 0 {
+      first_date(result.days) <= date
+        and (date < first_date(result.days) + result.days.size
+          or result.days.last()?.status == :open)
+    }
+  }
+
+  claim every i, day in result.days {
+    if day.status == :open {
+      i == result.days.size - 1 and day.date.day_number() >= now.date()
+    }
+  }
+
   // Each second that was played counts once, on the date that its clock showed.
   claim every day in result.days {
     day.seconds == seconds_heard(plays, now.instant, day.date.day_number())
@@ -73,6 +91,12 @@ pub fn report(rules: Rules, plays: [Play], now: ClockTime) -> Report {
     }
   }
 
+  // The streaks and the tokens are what those days add up to.
+  claim adds_up(result.days, rules.tokens)
+  claim result.current_streak == result.days.last()?.streak
+  claim result.tokens == result.days.last()?.tokens
+  claim result.longest_streak == result.days.map(day => day.streak).max()
+
   spans = timeline.merge(plays, now.instant)
   lived = Calendar(spans, now, rules.daily_minimum_seconds)
   prove every date: DayNumber {
@@ -91,6 +115,8 @@ pub fn report(rules: Rules, plays: [Play], now: ClockTime) -> Report {
     streak: standings[i + 1].streak,
     tokens: standings[i + 1].tokens,
   })
+
+  proof replay_adds_up(days, marks, standings, rules.tokens)
 
   standing = standings[dates.size]
   at_stake = standings[lived.at_stake - dates[0]]

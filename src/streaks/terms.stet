@@ -1,0 +1,46 @@
+// The terms that the claims of `report` are written in. Nothing here runs.
+part of streaks
+
+// Whether the days are one unbroken run of dates, with today among them.
+pub spec fn is_run_of_dates(days: [Day], today: Int) -> Bool {
+  days.size > 0
+    and first_date(days) <= today < first_date(days) + days.size
+    and every i in 0..days.size { days[i].date.day_number() == first_date(days) + i }
+}
+
+pub spec fn first_date(days: [Day]) -> Int { days.first()?.date.day_number() else 0 }
+
+// Returns the earned days among the first `count`, since the last one that was missed.
+pub spec fn streak_after(days: [Day], count: Int) -> Int {
+  if not (0 < count <= days.size) { return 0 }
+  match days[count - 1].status {
+    :earned => streak_after(days, count - 1) + 1
+    :missed => 0
+    :skipped | :covered | :open => streak_after(days, count - 1)
+  }
+}
+
+// Returns the earned days that the listener has saved after the first `count`. A token is
+// `days_per_token` of them, and they can't save more than `max_held` tokens' worth.
+pub spec fn savings_after(days: [Day], count: Int, rules: TokenRules) -> Int {
+  if not (0 < count <= days.size) { return 0 }
+  before = savings_after(days, count - 1, rules)
+  match days[count - 1].status {
+    :earned => min(before + 1, rules.max_held * rules.days_per_token)
+    :covered => before - rules.days_per_token
+    :missed => 0
+    :skipped | :open => before
+  }
+}
+
+// Whether each day's streak and tokens follow from the statuses so far, and a date that fell short
+// took a token exactly if there was one.
+pub spec fn adds_up(days: [Day], rules: TokenRules) -> Bool {
+  every i in 0..days.size {
+    had_token = savings_after(days, i, rules) >= rules.days_per_token
+    days[i].streak == streak_after(days, i + 1)
+      and days[i].tokens == savings_after(days, i + 1, rules) / rules.days_per_token
+      and (if days[i].status == :covered { had_token })
+      and (if days[i].status == :missed { not had_token })
+  }
+}
