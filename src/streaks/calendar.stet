@@ -27,10 +27,19 @@ pub fn Calendar.new(spans: [Span], now: ClockTime, minimum: Minimum) -> Calendar
   // Someone who leaves on Monday and lands across the date line on Wednesday hasn't missed Tuesday.
   claim every i in 1..spans.size {
     if spans[i].offset - spans[i - 1].offset >= 720
-        and spans[i].first_date() == spans[i - 1].last_date() + 2 {
+        and spans[i].first_date() >= spans[i - 1].last_date() + 2 {
       result.mark(spans[i - 1].last_date() + 1) is :earned | :skipped
     }
   }
+
+  // That holds as soon as they've landed, before they play anything.
+  claim if spans.last() is some(latest)
+      and now.offset - latest.offset >= 720
+      and now.date() >= latest.last_date() + 2 {
+    result.mark(latest.last_date() + 1) is :earned | :skipped
+  }
+
+  claim result.skipped.is_empty() or travel.has_distant_clocks(spans, now)
 
   seconds = tally.seconds_by_date(spans)
   earned = Set.of(seconds.filter_map((date, heard) => if heard >= minimum { date } else { none }))

@@ -3,7 +3,8 @@
 import random
 import time { Date }
 import ./histories {
-  Grain, History, day_length, hour, next_midnight, on_the_hour, random_history, zones,
+  Grain, History, day_length, hour, next_midnight, odd_offsets, on_the_hour, one_of, random_history,
+  zones,
 }
 import ./streaks {
   ClockTime, Day, Milestone, Play, Report, Rules, Status, Today, TokenRules, Upload,
@@ -245,4 +246,31 @@ test "someone who listens on every date that they live through never misses one"
   }
 
   expect streaks.report(rules, plays, on_the_hour(600, zone)).current_streak == lived.size
+}
+
+// This traveler can't play in the air, and looks at their streak on landing, before they've played
+// anything there. No flight is so long that it takes up a whole date without crossing the date
+// line.
+test "someone who has just landed hasn't missed a date in the air" (seed: u32) {
+  var rng = random.new(seed), plays = List<Play>(), lived = Set<Int>()
+  var instant = 0, offset = 0
+  rules = Rules { daily_minimum_seconds: 60, tokens: TokenRules { days_per_token: 1, max_held: 0 } }
+  for _ in 0..8 {
+    takeoff = instant + 3 * day_length + rng.below(24 * 60) * 60
+    while instant < takeoff {
+      end = min(next_midnight(instant, offset), takeoff)
+      start = instant + rng.below(end - instant - 59)
+      plays.push(Play { start: ClockTime { instant: start, offset }, seconds: 60 })
+      lived.add(Sighting { start, end, offset }.date())
+      instant = end
+    }
+
+    destination = one_of(edit rng, odd_offsets.filter(other => -720 <= other <= 840))
+    instant += rng.below(if destination - offset >= 720 { 20 * 60 } else { 12 * 60 }) * 60
+    offset = destination
+
+    landed = streaks.report(rules, plays, ClockTime { instant, offset })
+    expect dates_with(landed, [:covered, :missed]).is_empty()
+    expect landed.current_streak == lived.size
+  }
 }

@@ -1,14 +1,15 @@
 // Daily listening streaks. This module is all that a caller needs, starting with `report`.
 //
 // Nothing is kept between calls and no clock is read: a report depends only on its arguments.
-part terms, proofs/days
+part terms, proofs/days, proofs/jumps
 
 import time { Date, DayNumber }
 import ./calendar { Calendar, Mark }
 import ./clock
 import ./heard { seconds_heard }
 import ./ledger { Count, Length, Standing }
-import ./plays as timeline
+import ./plays as timeline { Span, is_on_clock, is_played }
+import ./travel
 
 pub type ClockTime = clock.ClockTime
 pub type Play = timeline.Play
@@ -83,6 +84,18 @@ pub fn report(rules: Rules, plays: [Play], now: ClockTime) -> Report {
     }
   }
 
+  // Someone who leaves on Monday and is across the date line on Wednesday hasn't missed Tuesday,
+  // whether or not they've played anything since. Nobody is let off a date without such clocks.
+  claim every left: ClockTime, arrived: ClockTime {
+    if is_jump(left, arrived, plays, now) and left.date() + 1 < arrived.date() {
+      every day in result.days {
+        if day.date.day_number() == left.date() + 1 { day.status is :earned | :skipped }
+      }
+    }
+  }
+
+  claim if result.days.any(day => day.status == :skipped) { has_distant_clocks(plays, now) }
+
   // A skipped date costs nothing.
   claim every i in 1..result.days.size {
     if result.days[i].status == :skipped {
@@ -104,6 +117,16 @@ pub fn report(rules: Rules, plays: [Play], now: ClockTime) -> Report {
   } by {
     heard.timeline_adds_up(spans, plays, now.instant, date)
   }
+
+  prove every left: ClockTime, arrived: ClockTime {
+    if is_jump(left, arrived, plays, now) and left.date() + 1 < arrived.date() {
+      lived.mark(left.date() + 1) is :earned | :skipped
+    }
+  } by {
+    jump_is_between_spans(spans, left, arrived, plays, now)
+  }
+
+  proof spans_have_the_clocks_of_plays(spans, plays, now)
 
   dates = lived.dates()
   marks = dates.map(date => lived.mark(date))

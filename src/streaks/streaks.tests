@@ -62,6 +62,15 @@ test "a date skipped on the way to Sydney neither breaks the streak nor takes a 
   expect (reported.current_streak, reported.tokens) == (5, 1)
 }
 
+test "the skipped date is kept for someone who has landed and played nothing yet" {
+  landed = report(rules, daily([1, 2]), at("2027-01-04T06:30:00+11:00"))
+  expect statuses(landed) == [:earned, :earned, :skipped, :open]
+  expect landed.current_streak == 2
+
+  next_day = report(rules, daily([1, 2]), at("2027-01-05T00:00:00+11:00"))
+  expect statuses(next_day) == [:earned, :earned, :skipped, :missed, :open]
+}
+
 test "each milestone is reached once, and outlasts its streak" {
   reported = report(rules, daily([1, 2, 4, 5, 6, 8, 9]), at("2027-01-20T12:00:00-08:00"))
   expect reported.milestones == [

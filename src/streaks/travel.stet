@@ -18,6 +18,13 @@ pub data Crossing { left: DayNumber, arrived: DayNumber }
 // A clock that the listener has lately left, their last date on it, and when they were next seen.
 data Departure { offset: Offset, date: DayNumber, landed: Instant }
 
+// Whether some span's clock is 12 hours or more behind another's, or behind the listener's now.
+pub spec fn has_distant_clocks(spans: [Span], now: ClockTime) -> Bool {
+  any span in spans {
+    now.offset - span.offset >= 720 or any other in spans { other.offset - span.offset >= 720 }
+  }
+}
+
 // Returns the crossings in a timeline, including one since its last span.
 pub fn crossings(spans: [Span], now: ClockTime) -> List<Crossing> {
   claim every i in 1..spans.size {
@@ -31,13 +38,12 @@ pub fn crossings(spans: [Span], now: ClockTime) -> List<Crossing> {
   }
 
   // Nothing smaller is a crossing, such as summer time or a flight from New York to Paris.
-  claim if spans.all(span => -360 < span.offset - now.offset <= 360) { result.is_empty() }
+  claim result.is_empty() or has_distant_clocks(spans, now)
 
   var found = List<Crossing>(), departures = List<Departure>()
   for i, span in spans {
-    invariant if spans.all(other => -360 < other.offset - now.offset <= 360) {
-      found.is_empty() and departures.all(from => from.offset - now.offset > -360)
-    }
+    invariant found.is_empty() or has_distant_clocks(spans, now)
+    invariant every from in departures { spans.any(other => other.offset == from.offset) }
 
     next = if spans.get(i + 1) is some(later) {
       ClockTime { instant: later.start, offset: later.offset }

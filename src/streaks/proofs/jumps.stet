@@ -1,0 +1,60 @@
+// Lemmas that carry what's known of travel over from the merged spans to the plays.
+part of streaks
+
+proof fn jump_is_between_spans(
+  spans: [Span],
+  left: ClockTime,
+  arrived: ClockTime,
+  plays: [Play],
+  now: ClockTime,
+) {
+  require timeline.is_timeline(spans, plays, now.instant), is_jump(left, arrived, plays, now)
+
+  claim any i in 0..spans.size {
+    spans[i].end == left.instant + 1
+      and spans[i].offset == left.offset
+      and if i + 1 < spans.size {
+        spans[i + 1].start == arrived.instant and spans[i + 1].offset == arrived.offset
+      } else {
+        arrived == now
+      }
+  }
+
+  prove every i in 0..spans.size {
+    every j in i + 1..spans.size { spans[i].end <= spans[j].start }
+  }
+
+  prove is_played(plays, left.instant)
+
+  if spans.find_where(span => span.start <= left.instant < span.end) is some(i) {
+    prove is_on_clock(plays, left.instant, spans[i].offset)
+    prove spans[i].offset == left.offset
+    prove if spans[i].end > left.instant + 1 {
+      is_on_clock(plays, left.instant + 1, spans[i].offset)
+    }
+
+    prove spans[i].end == left.instant + 1
+    heard.gap_is_silent(spans, plays, now.instant, i + 1)
+    prove if arrived != now { is_played(plays, arrived.instant) }
+    if i + 1 < spans.size {
+      prove is_on_clock(plays, spans[i + 1].start, spans[i + 1].offset)
+      prove is_played(plays, spans[i + 1].start)
+      prove spans[i + 1].start == arrived.instant
+      prove spans[i + 1].offset == arrived.offset
+    } else {
+      prove arrived == now
+    }
+  }
+}
+
+proof fn spans_have_the_clocks_of_plays(spans: [Span], plays: [Play], now: ClockTime) {
+  require timeline.is_timeline(spans, plays, now.instant)
+
+  claim if travel.has_distant_clocks(spans, now) { has_distant_clocks(plays, now) }
+
+  prove every span in spans {
+    any play in plays { play.start.offset == span.offset }
+  } by {
+    prove is_on_clock(plays, span.start, span.offset)
+  }
+}
