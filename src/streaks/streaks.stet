@@ -1,7 +1,7 @@
 // Daily listening streaks. This module is all that a caller needs, starting with `report`.
 //
 // Nothing is kept between calls and no clock is read: a report depends only on its arguments.
-part terms, proofs/days, proofs/jumps
+part terms, proofs/compare, proofs/days, proofs/jumps
 
 import time { Date, DayNumber }
 import ./calendar { Calendar, Mark }
@@ -164,10 +164,73 @@ pub data Upload { report: Report, tokens_returned: List<Date> }
 // Reports on all of the plays. `report` alone gives the same streak and tokens, so this is only
 // needed to tell the listener what came back.
 pub fn upload(rules: Rules, known: [Play], late: [Play], now: ClockTime) -> Upload {
+  spec earlier = report(rules, known, now)
+
+  // The listener ends up where they'd be if the plays had come on time.
+  claim result.report == report(rules, known + late, now)
+
+  // A date that took a token gets it back if the plays now reach the minimum on it.
+  claim every day in earlier.days {
+    if day.status == :covered
+        and seconds_heard(known + late, now.instant, day.date.day_number())
+          >= rules.daily_minimum_seconds {
+      result.tokens_returned.has(day.date)
+    }
+  }
+
+  // A date is listed once, and only if it had taken a token and now needs none.
+  claim every date: Date {
+    result.tokens_returned.has(date)
+      == (status_on(earlier.days, date.day_number()) == :covered
+        and status_on(result.report.days, date.day_number()) is :earned | :skipped)
+  }
+
+  claim result.tokens_returned.all_distinct(date => date)
+
+  // Unless the late plays show that some date wasn't earned or skipped after all, they never hurt,
+  // and each listed token is really there.
+  spec takes_nothing_back = keeps_earnings(earlier.days, result.report.days)
+    and keeps_skips(earlier.days, result.report.days)
+  claim if takes_nothing_back {
+    result.report.current_streak >= earlier.current_streak
+      and result.report.longest_streak >= earlier.longest_streak
+      and result.report.tokens >= earlier.tokens
+  }
+
+  claim if takes_nothing_back {
+    every date in result.tokens_returned {
+      tokens_on(result.report.days, date.day_number()) > tokens_on(earlier.days, date.day_number())
+        and if never_falls_short_after(earlier.days, date.day_number()) {
+          result.report.tokens >= min(earlier.tokens + 1, rules.tokens.max_held)
+        }
+    }
+  }
+
   before = report(rules, known, now)
   if late.is_empty() { return Upload { report: before, tokens_returned: [] } }
   after = report(rules, known + late, now)
+  prove after.days.all_distinct(day => day.date)
   tokens_returned = dates_refunded(before.days, after.days)
+  prove is_sound(before.days, rules.tokens, now.date())
+    and is_sound(after.days, rules.tokens, now.date())
+  prove every date: Date {
+    tokens_returned.has(date)
+      == (status_on(before.days, date.day_number()) == :covered
+        and status_on(after.days, date.day_number()) is :earned | :skipped)
+  }
+
+  proof if keeps_earnings(before.days, after.days) and keeps_skips(before.days, after.days) {
+    never_hurts(before, after, rules.tokens, now.date())
+    prove every date in tokens_returned {
+      tokens_on(after.days, date.day_number()) > tokens_on(before.days, date.day_number())
+        and if never_falls_short_after(before.days, date.day_number()) {
+          after.tokens >= min(before.tokens + 1, rules.tokens.max_held)
+        }
+    } by {
+      token_comes_back(before, after, rules.tokens, now.date(), date.day_number())
+    }
+  }
+
   Upload { report: after, tokens_returned }
 }
 
@@ -178,6 +241,8 @@ fn dates_refunded(before: [Day], after: [Day]) -> List<Date> {
       == (before.any(day => day.date == date and day.status == :covered)
         and after.any(day => day.date == date and day.status is :earned | :skipped))
   }
+
+  claim if after.all_distinct(day => day.date) { result.all_distinct(date => date) }
 
   covered = Set.of(before.filter(day => day.status == :covered).map(day => day.date))
   after

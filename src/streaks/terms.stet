@@ -1,4 +1,4 @@
-// The terms that the claims of `report` are written in. Nothing here runs.
+// The terms that the claims of `report` and `upload` are written in. Nothing here runs.
 part of streaks
 
 // Whether the days are one unbroken run of dates, with today among them.
@@ -61,5 +61,40 @@ pub spec fn has_distant_clocks(plays: [Play], now: ClockTime) -> Bool {
   any play in plays {
     now.offset - play.start.offset >= 720
       or any other in plays { other.start.offset - play.start.offset >= 720 }
+  }
+}
+
+// Dates before the first day count as missed, and those after the last are still open.
+pub spec fn status_on(days: [Day], date: Int) -> Status {
+  if date < first_date(days) {
+    :missed
+  } else {
+    days.get(date - first_date(days))?.status else :open
+  }
+}
+
+// Returns the tokens held once this date has been counted.
+pub spec fn tokens_on(days: [Day], date: Int) -> Int {
+  days.get(date - first_date(days))?.tokens else 0
+}
+
+// Whether each date that was skipped still is, or else is earned.
+pub spec fn keeps_skips(before: [Day], after: [Day]) -> Bool {
+  every day in before {
+    if day.status == :skipped {
+      status_on(after, day.date.day_number()) is :earned | :skipped
+    }
+  }
+}
+
+pub spec fn keeps_earnings(before: [Day], after: [Day]) -> Bool {
+  every day in before {
+    if day.status == :earned { status_on(after, day.date.day_number()) == :earned }
+  }
+}
+
+pub spec fn never_falls_short_after(days: [Day], date: Int) -> Bool {
+  every day in days {
+    if day.date.day_number() > date { day.status is :earned | :skipped | :open }
   }
 }

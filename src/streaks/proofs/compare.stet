@@ -1,0 +1,184 @@
+// Lemmas that compare the days of two reports, date by date.
+part of streaks
+
+// What `report` claims of its days alone.
+spec fn is_sound(days: [Day], rules: TokenRules, today: Int) -> Bool {
+  is_run_of_dates(days, today) and adds_up(days, rules) and every i in 0..days.size {
+    (if days[i].status is :covered | :missed { first_date(days) + i < today })
+      and if days[i].status == :open { first_date(days) + i >= today and i == days.size - 1 }
+  }
+}
+
+// Returns how many of the days are on or before this date.
+spec fn days_until(days: [Day], date: Int) -> Int {
+  max(0, min(date + 1 - first_date(days), days.size))
+}
+
+spec fn streak_on(days: [Day], date: Int) -> Int { streak_after(days, days_until(days, date)) }
+
+spec fn savings_on(days: [Day], date: Int, rules: TokenRules) -> Int {
+  savings_after(days, days_until(days, date), rules)
+}
+
+spec fn worth(status: Status) -> Int {
+  match status {
+    :earned => 2
+    :skipped | :open => 1
+    :covered | :missed => 0
+  }
+}
+
+proof fn stays_in_bounds(days: [Day], rules: TokenRules, count: Int) {
+  require adds_up(days, rules), 0 <= count <= days.size
+
+  claim streak_after(days, count) >= 0
+  claim 0 <= savings_after(days, count, rules) <= rules.max_held * rules.days_per_token
+  claim if streak_after(days, count) == 0 { savings_after(days, count, rules) == 0 }
+
+  if count > 0 { stays_in_bounds(days, rules, count - 1) }
+}
+
+// What one date does to the streak and the savings, whether or not it's among the days.
+proof fn one_date(days: [Day], rules: TokenRules, date: Int) {
+  require adds_up(days, rules)
+
+  spec (streak, saved) = (streak_on(days, date - 1), savings_on(days, date - 1, rules))
+  spec (next_streak, next_saved) = (streak_on(days, date), savings_on(days, date, rules))
+  spec price = rules.days_per_token
+  claim streak >= 0 and 0 <= saved <= rules.max_held * price and (streak > 0 or saved == 0)
+  claim match status_on(days, date) {
+    :earned => next_streak == streak + 1 and next_saved == min(saved + 1, rules.max_held * price)
+    :skipped | :open => next_streak == streak and next_saved == saved
+    :covered => saved >= price and next_streak == streak and next_saved == saved - price
+    :missed => saved < price and next_streak == 0 and next_saved == 0
+  }
+
+  stays_in_bounds(days, rules, days_until(days, date - 1))
+}
+
+proof fn no_worse_off(before: [Day], after: [Day], rules: TokenRules, until: Int) {
+  require adds_up(before, rules), adds_up(after, rules)
+  require every date in min(first_date(before), first_date(after))..until + 1 {
+    worth(status_on(after, date)) >= worth(status_on(before, date))
+  }
+
+  claim streak_on(after, until) >= streak_on(before, until)
+  claim savings_on(after, until, rules) >= savings_on(before, until, rules)
+  decreases max(0, until + 1 - min(first_date(before), first_date(after)))
+
+  if until >= min(first_date(before), first_date(after)) {
+    no_worse_off(before, after, rules, until - 1)
+    one_date(before, rules, until)
+    one_date(after, rules, until)
+  }
+}
+
+proof fn loses_nothing(before: [Day], after: [Day], rules: TokenRules, today: Int, until: Int) {
+  require is_sound(before, rules, today), is_sound(after, rules, today)
+  require keeps_earnings(before, after), keeps_skips(before, after)
+
+  claim streak_on(after, until) >= streak_on(before, until)
+  claim savings_on(after, until, rules) >= savings_on(before, until, rules)
+
+  no_worse_off(before, after, rules, until)
+}
+
+spec fn has_totals(report: Report) -> Bool {
+  report.current_streak == report.days.last()?.streak
+    and report.tokens == report.days.last()?.tokens
+    and report.longest_streak == report.days.map(day => day.streak).max()
+}
+
+spec fn is_an_improvement(before: Report, after: Report, rules: TokenRules, today: Int) -> Bool {
+  is_sound(before.days, rules, today)
+    and is_sound(after.days, rules, today)
+    and has_totals(before)
+    and has_totals(after)
+    and keeps_earnings(before.days, after.days)
+    and keeps_skips(before.days, after.days)
+}
+
+spec fn end_of_both(before: [Day], after: [Day]) -> Int {
+  max(first_date(before) + before.size, first_date(after) + after.size)
+}
+
+proof fn never_hurts(before: Report, after: Report, rules: TokenRules, today: Int) {
+  require is_an_improvement(before, after, rules, today)
+
+  claim after.current_streak >= before.current_streak
+  claim after.longest_streak >= before.longest_streak
+  claim after.tokens >= before.tokens
+
+  loses_nothing(before.days, after.days, rules, today, end_of_both(before.days, after.days))
+  prove every day in after.days { day.streak <= after.longest_streak }
+  prove every i in 0..before.days.size { before.days[i].streak <= after.longest_streak } by {
+    loses_nothing(before.days, after.days, rules, today, first_date(before.days) + i)
+  }
+}
+
+// From the date whose token came back, the listener is a token ahead or full, until they fall
+// short.
+proof fn stays_a_token_ahead(
+  before: [Day],
+  after: [Day],
+  rules: TokenRules,
+  today: Int,
+  date: Int,
+  until: Int,
+) {
+  require is_sound(before, rules, today), is_sound(after, rules, today)
+  require keeps_earnings(before, after), keeps_skips(before, after)
+  require status_on(before, date) == :covered, status_on(after, date) is :earned | :skipped
+  require date <= until, every later in date + 1..until + 1 { worth(status_on(before, later)) > 0 }
+
+  spec price = rules.days_per_token
+  claim savings_on(after, until, rules)
+    >= min(savings_on(before, until, rules) + price, rules.max_held * price)
+  claim if until == date {
+    savings_on(after, until, rules) >= savings_on(before, until, rules) + price
+  }
+
+  decreases until - date
+
+  one_date(before, rules, until)
+  one_date(after, rules, until)
+  if until == date {
+    loses_nothing(before, after, rules, today, date - 1)
+  } else {
+    prove worth(status_on(after, until)) >= worth(status_on(before, until))
+    stays_a_token_ahead(before, after, rules, today, date, until - 1)
+  }
+}
+
+proof fn token_comes_back(before: Report, after: Report, rules: TokenRules, today: Int, date: Int) {
+  require is_an_improvement(before, after, rules, today)
+  require status_on(before.days, date) == :covered,
+    status_on(after.days, date) is :earned | :skipped
+
+  claim tokens_on(after.days, date) > tokens_on(before.days, date)
+  claim if never_falls_short_after(before.days, date) {
+    after.tokens >= min(before.tokens + 1, rules.max_held)
+  }
+
+  spec (was, now) = (before.days, after.days)
+  stays_a_token_ahead(was, now, rules, today, date, date)
+  stays_in_bounds(was, rules, days_until(was, date))
+  savings_buy_a_token(savings_on(was, date, rules), savings_on(now, date, rules), rules)
+  if never_falls_short_after(was, date) {
+    spec end = end_of_both(was, now)
+    prove every later in date + 1..end + 1 { worth(status_on(was, later)) > 0 }
+    stays_a_token_ahead(was, now, rules, today, date, end)
+    stays_in_bounds(was, rules, was.size)
+    prove before.tokens == savings_on(was, end, rules) / rules.days_per_token
+    prove after.tokens == savings_on(now, end, rules) / rules.days_per_token
+    savings_buy_a_token(savings_on(was, end, rules), savings_on(now, end, rules), rules)
+  }
+}
+
+proof fn savings_buy_a_token(less: Int, more: Int, rules: TokenRules) {
+  require less >= 0
+
+  spec price = rules.days_per_token
+  claim if more >= less + price { more / price > less / price }
+  claim if more >= rules.max_held * price { more / price >= rules.max_held }
+}
