@@ -19,6 +19,8 @@ pub data Calendar {
 }
 
 pub fn Calendar.new(spans: [Span], now: ClockTime, minimum: Minimum) -> Calendar {
+  proved require tally.totals_fit(spans)
+
   claim result.today == now.date(), result.minimum == minimum
   claim every date: DayNumber {
     result.seconds_on(date) == spans.sum(span => tally.seconds_on(span, date))
@@ -41,9 +43,33 @@ pub fn Calendar.new(spans: [Span], now: ClockTime, minimum: Minimum) -> Calendar
 
   claim result.skipped.is_empty() or travel.has_distant_clocks(spans, now)
 
+  // The date at stake is among those that count so far.
+  claim result.at_stake <= result.today
+  claim result.at_stake == result.today
+    or any date: DayNumber { date <= result.at_stake and result.seconds_on(date) > 0 }
+
   seconds = tally.seconds_by_date(spans)
+  prove every date: DayNumber {
+    if travel.was_seen(date, spans, now) { date == now.date() or (seconds.get(date) else 0) > 0 }
+  } by {
+    if date != now.date() { seen_dates_have_seconds(spans, date) }
+  }
+
   earned = Set.of(seconds.filter_map((date, heard) => if heard >= minimum { date } else { none }))
-  skipped = travel.skipped_dates(travel.crossings(spans, now), earned)
+  trips = travel.crossings(spans, now)
+  skipped = travel.skipped_dates(trips, earned)
+  prove every trip in trips {
+    trip.left == now.date() or (seconds.get(trip.left) else 0) > 0
+  }
+
+  prove every trip in trips {
+    trip.arrived == now.date() or (seconds.get(trip.arrived) else 0) > 0
+  }
+
+  prove every date in skipped {
+    date >= now.date() or any seen: DayNumber { seen <= date and (seconds.get(seen) else 0) > 0 }
+  }
+
   at_stake = date_losing_its_skip(spans, now, earned, skipped) else now.date()
   Calendar { today: now.date(), minimum, seconds, skipped, at_stake }
 }
@@ -56,9 +82,21 @@ fn date_losing_its_skip(
   earned: Set<DayNumber>,
   skipped: Set<DayNumber>,
 ) -> DayNumber? {
+  claim if result is some(date) { skipped.has(date) and date < now.date() }
+
   if (try spans.last()).offset == now.offset { return none }
   tonight = travel.skipped_dates(travel.crossings(spans, try now.midnight()), earned)
-  skipped.keys().first_where(date => not tonight.has(date))
+  skipped.keys().first_where(date => date < now.date() and not tonight.has(date))
+}
+
+proof fn seen_dates_have_seconds(spans: [Span], date: Int) {
+  require any span in spans { date == span.first_date() or date == span.last_date() }
+
+  claim spans.sum(span => tally.seconds_on(span, date)) > 0
+
+  if spans.find_where(span => date == span.first_date() or date == span.last_date()) is some(at) {
+    sum_without(spans, at, span => tally.seconds_on(span, date))
+  }
 }
 
 pub fn Calendar.seconds_on(self, date: DayNumber) -> Int { @seconds.get(date) else 0 }

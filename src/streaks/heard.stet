@@ -18,6 +18,8 @@ pub spec fn counts_toward(plays: [Play], second: Int, date: Int) -> Bool {
 // Returns how many of the seconds before `now` count toward this date. It counts seconds and not
 // plays, so one that's played on two devices can't count twice.
 pub spec fn seconds_heard(plays: [Play], now: Int, date: Int) -> Int {
+  claim 0 <= result <= max(0, now - first_instant)
+
   seconds_between(plays, first_instant, now, date)
 }
 
@@ -97,4 +99,72 @@ pub proof fn splits(plays: [Play], from: Int, middle: Int, until: Int, date: Int
     == seconds_between(plays, from, middle, date) + seconds_between(plays, middle, until, date)
 
   range_list_join(from, middle, until)
+}
+
+// Whether some second is played in both lists, on different clocks.
+pub spec fn overlap_across_clocks(known: [Play], late: [Play]) -> Bool {
+  any play in known {
+    any other in late {
+      play.start.offset != other.start.offset
+        and max(play.start.instant, other.start.instant)
+          < min(play.start.instant + play.seconds, other.start.instant + other.seconds)
+    }
+  }
+}
+
+// Late plays can only take seconds from a date by overlapping a play on another clock.
+pub proof fn late_plays_only_add(known: [Play], late: [Play], now: Int, date: Int) {
+  require not overlap_across_clocks(known, late)
+
+  claim seconds_heard(known + late, now, date) >= seconds_heard(known, now, date)
+
+  prove every second in first_instant..now {
+    if counts_toward(known, second, date) { counts_toward(known + late, second, date) }
+  } by {
+    still_counts(known, late, second, date)
+  }
+}
+
+proof fn still_counts(known: [Play], late: [Play], second: Int, date: Int) {
+  require not overlap_across_clocks(known, late), counts_toward(known, second, date)
+
+  claim counts_toward(known + late, second, date)
+
+  spec all = known + late
+  prove is_played(all, second)
+  some_play_gets_it(all, second)
+  prove every play in known {
+    every other in all {
+      if play.gets(second, known) and other.gets(second, all) {
+        other.start.offset == play.start.offset
+      }
+    }
+  }
+}
+
+// No second that's played is lost in a tie.
+pub proof fn some_play_gets_it(plays: [Play], second: Int) {
+  require is_played(plays, second)
+
+  claim any play in plays { play.gets(second, plays) }
+
+  spec (rest, last) = (plays[..plays.size - 1], plays[plays.size - 1])
+  if is_played(rest, second) {
+    some_play_gets_it(rest, second)
+    prove every play in rest {
+      if play.gets(second, rest) { play.gets(second, plays) or last.gets(second, plays) }
+    }
+  } else {
+    prove last.gets(second, plays)
+  }
+}
+
+pub proof fn same_plays_same_seconds(plays: [Play], resent: [Play], now: Int, date: Int) {
+  require every play in plays { resent.has(play) }, every play in resent { plays.has(play) }
+
+  claim seconds_heard(resent, now, date) == seconds_heard(plays, now, date)
+
+  prove every second in first_instant..now {
+    counts_toward(plays, second, date) == counts_toward(resent, second, date)
+  }
 }

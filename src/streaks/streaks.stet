@@ -1,7 +1,7 @@
 // Daily listening streaks. This module is all that a caller needs, starting with `report`.
 //
 // Nothing is kept between calls and no clock is read: a report depends only on its arguments.
-part terms, proofs/compare, proofs/days, proofs/jumps
+part promises, terms, proofs/compare, proofs/days, proofs/jumps
 
 import time { Date, DayNumber }
 import ./calendar { Calendar, Mark }
@@ -9,6 +9,7 @@ import ./clock
 import ./heard { seconds_heard }
 import ./ledger { Count, Length, Standing }
 import ./plays as timeline { Span, is_on_clock, is_played }
+import ./tally
 import ./travel
 
 pub type ClockTime = clock.ClockTime
@@ -47,6 +48,8 @@ pub data Day { date: Date, seconds: Int, status: Status, streak: Count, tokens: 
 
 // Reports on one listener. The plays may be in any order, and `now` is on the listener's clock.
 pub fn report(rules: Rules, plays: [Play], now: ClockTime) -> Report {
+  claim never panics
+
   // No date with any listening is left out, unless it has to wait for an open one.
   claim is_run_of_dates(result.days, now.date())
   claim every date: DayNumber {
@@ -111,13 +114,13 @@ pub fn report(rules: Rules, plays: [Play], now: ClockTime) -> Report {
   claim result.longest_streak == result.days.map(day => day.streak).max()
 
   spans = timeline.merge(plays, now.instant)
-  lived = Calendar(spans, now, rules.daily_minimum_seconds)
   prove every date: DayNumber {
-    lived.seconds_on(date) == seconds_heard(plays, now.instant, date)
+    spans.sum(span => tally.seconds_on(span, date)) == seconds_heard(plays, now.instant, date)
   } by {
     heard.timeline_adds_up(spans, plays, now.instant, date)
   }
 
+  lived = Calendar(spans, now, rules.daily_minimum_seconds)
   prove every left: ClockTime, arrived: ClockTime {
     if is_jump(left, arrived, plays, now) and left.date() + 1 < arrived.date() {
       lived.mark(left.date() + 1) is :earned | :skipped
@@ -164,6 +167,8 @@ pub data Upload { report: Report, tokens_returned: List<Date> }
 // Reports on all of the plays. `report` alone gives the same streak and tokens, so this is only
 // needed to tell the listener what came back.
 pub fn upload(rules: Rules, known: [Play], late: [Play], now: ClockTime) -> Upload {
+  claim never panics
+
   spec earlier = report(rules, known, now)
 
   // The listener ends up where they'd be if the plays had come on time.
@@ -206,6 +211,13 @@ pub fn upload(rules: Rules, known: [Play], late: [Play], now: ClockTime) -> Uplo
     }
   }
 
+  // Overlapping a play on another clock, or undoing a skip, are the only ways to take anything
+  // back.
+  claim if not heard.overlap_across_clocks(known, late)
+      and keeps_skips(earlier.days, result.report.days) {
+    takes_nothing_back
+  }
+
   before = report(rules, known, now)
   if late.is_empty() { return Upload { report: before, tokens_returned: [] } }
   after = report(rules, known + late, now)
@@ -217,6 +229,16 @@ pub fn upload(rules: Rules, known: [Play], late: [Play], now: ClockTime) -> Uplo
     tokens_returned.has(date)
       == (status_on(before.days, date.day_number()) == :covered
         and status_on(after.days, date.day_number()) is :earned | :skipped)
+  }
+
+  proof if not heard.overlap_across_clocks(known, late) and keeps_skips(before.days, after.days) {
+    prove every date: DayNumber {
+      seconds_heard(known + late, now.instant, date) >= seconds_heard(known, now.instant, date)
+    } by {
+      heard.late_plays_only_add(known, late, now.instant, date)
+    }
+
+    more_seconds_keep_earnings(rules, known, known + late, now, before.days, after.days)
   }
 
   proof if keeps_earnings(before.days, after.days) and keeps_skips(before.days, after.days) {

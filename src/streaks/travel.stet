@@ -25,6 +25,10 @@ pub spec fn has_distant_clocks(spans: [Span], now: ClockTime) -> Bool {
   }
 }
 
+pub spec fn was_seen(date: Int, spans: [Span], now: ClockTime) -> Bool {
+  date == now.date() or any span in spans { date == span.first_date() or date == span.last_date() }
+}
+
 // Returns the crossings in a timeline, including one since its last span.
 pub fn crossings(spans: [Span], now: ClockTime) -> List<Crossing> {
   claim every i in 1..spans.size {
@@ -40,10 +44,20 @@ pub fn crossings(spans: [Span], now: ClockTime) -> List<Crossing> {
   // Nothing smaller is a crossing, such as summer time or a flight from New York to Paris.
   claim result.is_empty() or has_distant_clocks(spans, now)
 
+  // A crossing runs between dates on which the listener was seen.
+  claim every trip in result {
+    was_seen(trip.left, spans, now) and was_seen(trip.arrived, spans, now)
+  }
+
   var found = List<Crossing>(), departures = List<Departure>()
   for i, span in spans {
     invariant found.is_empty() or has_distant_clocks(spans, now)
     invariant every from in departures { spans.any(other => other.offset == from.offset) }
+
+    invariant every from in departures { was_seen(from.date, spans, now) }
+    invariant every trip in found {
+      was_seen(trip.left, spans, now) and was_seen(trip.arrived, spans, now)
+    }
 
     next = if spans.get(i + 1) is some(later) {
       ClockTime { instant: later.start, offset: later.offset }

@@ -182,3 +182,38 @@ proof fn savings_buy_a_token(less: Int, more: Int, rules: TokenRules) {
   claim if more >= less + price { more / price > less / price }
   claim if more >= rules.max_held * price { more / price >= rules.max_held }
 }
+
+// What `report` claims of its days and the plays.
+spec fn is_from_plays(days: [Day], rules: Rules, plays: [Play], now: ClockTime) -> Bool {
+  is_sound(days, rules.tokens, now.date())
+    and (every day in days {
+      (day.status == :earned)
+        == (seconds_heard(plays, now.instant, day.date.day_number()) >= rules.daily_minimum_seconds)
+    })
+    and every date: DayNumber {
+      if seconds_heard(plays, now.instant, date) > 0 {
+        first_date(days) <= date
+          and (date < first_date(days) + days.size or days.last()?.status == :open)
+      }
+    }
+}
+
+proof fn more_seconds_keep_earnings(
+  rules: Rules,
+  fewer: [Play],
+  more: [Play],
+  now: ClockTime,
+  before: [Day],
+  after: [Day],
+) {
+  require is_from_plays(before, rules, fewer, now), is_from_plays(after, rules, more, now)
+  require keeps_skips(before, after)
+  require every date: DayNumber {
+    seconds_heard(more, now.instant, date) >= seconds_heard(fewer, now.instant, date)
+  }
+
+  claim keeps_earnings(before, after)
+
+  spec last = after[after.size - 1].date.day_number()
+  prove if after[after.size - 1].status == :open { status_on(before, last) == :open }
+}
