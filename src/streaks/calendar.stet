@@ -45,6 +45,7 @@ pub fn Calendar.new(spans: [Span], now: ClockTime, minimum: Minimum) -> Calendar
 
   // The date at stake is among those that count so far.
   claim result.at_stake <= result.today
+  claim result.at_stake == result.today or result.skipped.has(result.at_stake)
   claim result.at_stake == result.today
     or any date: DayNumber { date <= result.at_stake and result.seconds_on(date) > 0 }
 

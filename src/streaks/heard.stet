@@ -1,5 +1,6 @@
 // Says what a date's listening is, second by second, and proves that a timeline adds up to that.
 // Nothing here runs.
+import ./clock { Instant }
 import ./plays { Play, Span, is_on_clock, is_played, is_timeline }
 import ./tally
 
@@ -167,4 +168,40 @@ pub proof fn same_plays_same_seconds(plays: [Play], resent: [Play], now: Int, da
   prove every second in first_instant..now {
     counts_toward(plays, second, date) == counts_toward(resent, second, date)
   }
+}
+
+// Whether nothing is still playing at `now`, or begins after it.
+pub spec fn all_ended(plays: [Play], now: Int) -> Bool {
+  every play in plays { play.start.instant + play.seconds <= now }
+}
+
+pub proof fn waiting_adds_nothing(plays: [Play], now: Instant, later: Int, date: Int) {
+  require all_ended(plays, now), now <= later
+
+  claim seconds_heard(plays, later, date) == seconds_heard(plays, now, date)
+
+  splits(plays, first_instant, now, later, date)
+  silence_adds_nothing(plays, now, later, date)
+}
+
+pub proof fn playing_adds_its_seconds(plays: [Play], next: Play) {
+  require all_ended(plays, next.start.instant), next.seconds <= next.start.seconds_left()
+
+  spec (now, today) = (next.start.instant, next.start.date())
+  claim seconds_heard(plays + [next], now + next.seconds, today)
+    == seconds_heard(plays, now, today) + next.seconds
+
+  spec all = plays + [next]
+  prove every second in first_instant..now {
+    counts_toward(all, second, today) == counts_toward(plays, second, today)
+  } by {
+    prove every play in plays { play.gets(second, all) == play.gets(second, plays) }
+  }
+
+  prove every second in now..now + next.seconds { is_on_clock(all, second, next.start.offset) } by {
+    prove next.gets(second, all)
+  }
+
+  one_clock_adds_up(all, now, now + next.seconds, next.start.offset, today)
+  splits(all, first_instant, now, now + next.seconds, today)
 }

@@ -35,3 +35,56 @@ pub proof fn order_and_repeats_change_nothing(
     never_hurts(other, one, rules.tokens, now.date())
   }
 }
+
+// A listener who starts playing now, and stops by midnight, earns today exactly if they play the
+// seconds that the report said were needed.
+pub proof fn playing_what_is_needed_earns_today(
+  rules: Rules,
+  plays: [Play],
+  now: ClockTime,
+  seconds: Seconds,
+  later: ClockTime,
+) {
+  require heard.all_ended(plays, now.instant), plays.size < 1 << 48
+  require later.offset == now.offset, later.instant == now.instant + seconds
+
+  spec today = report(rules, plays, now).today
+  spec after = report(rules, plays + [Play { start: now, seconds }], later)
+  claim if seconds <= today.seconds_left {
+    (status_on(after.days, now.date()) == :earned) == (seconds >= today.seconds_needed)
+  }
+
+  if seconds <= today.seconds_left {
+    heard.playing_adds_its_seconds(plays, Play { start: now, seconds })
+  }
+}
+
+// If nothing more is played, the report at midnight is what the outlook said. This leaves out
+// listeners with clocks 12 hours apart, for whom outlook.tests tries the same.
+pub proof fn outlook_comes_true(rules: Rules, plays: [Play], now: ClockTime, midnight: ClockTime) {
+  require heard.all_ended(plays, now.instant), not has_distant_clocks(plays, now)
+  require midnight.offset == now.offset, midnight.instant == now.instant + now.seconds_left()
+
+  spec (before, after) = (report(rules, plays, now), report(rules, plays, midnight))
+  spec today = now.date()
+  spec status = status_on(after.days, today)
+  spec is_kept = after.current_streak >= before.current_streak > 0
+  claim match before.today.outlook {
+    :safe => status == :earned and is_kept and after.tokens >= before.tokens
+    :spends_token =>
+      status == :covered and is_kept and tokens_on(after.days, today) == before.tokens - 1
+    :streak_ends => status == :missed and before.current_streak > 0
+    :no_streak => status == :missed and before.current_streak == 0
+  }
+
+  prove every date: DayNumber {
+    seconds_heard(plays, midnight.instant, date) == seconds_heard(plays, now.instant, date)
+  } by {
+    heard.waiting_adds_nothing(plays, now.instant, midnight.instant, date)
+  }
+
+  prove midnight.date() == today + 1
+  prove not has_distant_clocks(plays, midnight)
+  midnight_keeps_earnings(rules, plays, now, midnight, before.days, after.days)
+  midnight_settles_today(before, after, rules.tokens, today)
+}

@@ -1,7 +1,7 @@
 // Daily listening streaks. This module is all that a caller needs, starting with `report`.
 //
 // Nothing is kept between calls and no clock is read: a report depends only on its arguments.
-part promises, terms, proofs/compare, proofs/days, proofs/jumps
+part promises, terms, proofs/compare, proofs/days, proofs/jumps, proofs/midnight
 
 import time { Date, DayNumber }
 import ./calendar { Calendar, Mark }
@@ -112,6 +112,21 @@ pub fn report(rules: Rules, plays: [Play], now: ClockTime) -> Report {
   claim result.current_streak == result.days.last()?.streak
   claim result.tokens == result.days.last()?.tokens
   claim result.longest_streak == result.days.map(day => day.streak).max()
+
+  // Today needs the rest of the minimum, and lasts until the listener's next midnight.
+  spec today = result.today
+  claim today.date.day_number() == now.date()
+  claim today.seconds_needed
+    == max(0, rules.daily_minimum_seconds - seconds_heard(plays, now.instant, now.date()))
+  claim now.instant + today.seconds_left + now.offset * 60 == (now.date() + 1) * 86_400
+  claim (today.outlook == :no_streak) == (result.current_streak == 0)
+  claim if result.current_streak > 0 and not has_distant_clocks(plays, now) {
+    match status_on(result.days, now.date()) {
+      :open if result.tokens > 0 => today.outlook == :spends_token
+      :open => today.outlook == :streak_ends
+      else => today.outlook == :safe
+    }
+  }
 
   spans = timeline.merge(plays, now.instant)
   prove every date: DayNumber {
