@@ -1,7 +1,7 @@
 // Checks what a report says about today against the reports that come after it.
 import random
 import ./helpers { at, play }
-import ./histories { Grain, History, random_history }
+import ./histories { Grain, History, hour, random_history }
 import ./streaks { ClockTime, Outlook, Play, Report, Rules, TokenRules }
 
 // Cuts off whatever would still be playing, or hasn't begun.
@@ -96,4 +96,24 @@ test "a streak that began after the date that falls due is safe" {
   history = there_and_back([], each(1, 3))
   expect history.report().today.outlook == :safe
   expect_outlook_to_come_true(history)
+}
+
+// Random histories seldom move a skip at midnight, so this tries every short journey among three
+// clocks, after two days at home.
+test "the outlook comes true on every short journey" {
+  var plays = [1, 2].map(day => play("2027-01-0{day}T20:00:00+13:00", 600))
+  var instant = plays[1].start.instant
+  for _ in 0..2 {
+    instant += each(5, 17, 29) * hour
+    start = ClockTime { instant, offset: each(-600, 60, 780) }
+    plays.push(Play { start, seconds: each(599, 600) })
+  }
+
+  now = ClockTime { instant: instant + each(5, 17, 41) * hour, offset: each(-600, 60, 780) }
+  tokens = TokenRules { days_per_token: each(1, 3), max_held: 1 }
+  expect_outlook_to_come_true(History {
+    rules: Rules { daily_minimum_seconds: 600, tokens },
+    plays,
+    now,
+  })
 }
