@@ -112,6 +112,7 @@ pub fn report(rules: Rules, plays: [Play], now: ClockTime) -> Report {
   claim result.current_streak == result.days.last()?.streak
   claim result.tokens == result.days.last()?.tokens
   claim result.longest_streak == result.days.map(day => day.streak).max()
+  claim are_milestones(result.milestones, rules.milestones, result.days)
 
   // Today needs the rest of the minimum, and lasts until the listener's next midnight.
   spec today = result.today
@@ -288,8 +289,15 @@ fn dates_refunded(before: [Day], after: [Day]) -> List<Date> {
 }
 
 fn milestones_reached(lengths: [Length], days: [Day]) -> List<Milestone> {
+  claim are_milestones(result, lengths, days)
+
   var waiting = Set.of(lengths), reached = List<Milestone>()
-  for day in days {
+  for at, day in days {
+    invariant are_milestones(reached, lengths, days[..at])
+    invariant every length: Length {
+      waiting.has(length) == (lengths.has(length) and days[..at].all(past => past.streak != length))
+    }
+
     length = Length.of(day.streak) else continue
     if waiting.swap_remove(length) { reached.push(Milestone { days: length, date: day.date }) }
   }

@@ -98,3 +98,17 @@ pub spec fn never_falls_short_after(days: [Day], date: Int) -> Bool {
     if day.date.day_number() > date { day.status is :earned | :skipped | :open }
   }
 }
+
+// Whether the milestones are the lengths that a streak reached, each once, with its first date.
+pub spec fn are_milestones(reached: [Milestone], lengths: [Length], days: [Day]) -> Bool {
+  reached.all_distinct(milestone => milestone.days)
+    and (every milestone in reached {
+      lengths.has(milestone.days)
+        and days.first_where(day => day.streak == milestone.days)?.date == milestone.date
+    })
+    and every day in days {
+      if lengths.any(length => length == day.streak) {
+        reached.any(milestone => milestone.days == day.streak)
+      }
+    }
+}
