@@ -94,10 +94,6 @@ proof fn seen_dates_have_seconds(spans: [Span], date: Int) {
   require any span in spans { date == span.first_date() or date == span.last_date() }
 
   claim spans.sum(span => tally.seconds_on(span, date)) > 0
-
-  if spans.find_where(span => date == span.first_date() or date == span.last_date()) is some(at) {
-    sum_without(spans, at, span => tally.seconds_on(span, date))
-  }
 }
 
 pub fn Calendar.seconds_on(self, date: DayNumber) -> Int { @seconds.get(date) else 0 }

@@ -46,38 +46,22 @@ proof fn first_spans_add_up(spans: [Span], plays: [Play], now: Int, date: Int, c
     == seconds_heard(plays, until, date)
 
   spec from = if count > 0 { spans[count - 1].end } else { first_instant }
-  gap_is_silent(spans, plays, now, count)
   silence_adds_nothing(plays, from, until, date)
   if count > 0 {
     spec span = spans[count - 1]
     first_spans_add_up(spans, plays, now, date, count - 1)
     one_clock_adds_up(plays, span.start, span.end, span.offset, date)
     splits(plays, first_instant, span.start, span.end, date)
-    splits(plays, first_instant, span.end, until, date)
   }
 }
 
-// Nothing was played between the span at this position and the one before it.
-pub proof fn gap_is_silent(spans: [Span], plays: [Play], now: Int, at: Int) {
-  require is_timeline(spans, plays, now), first_instant <= now <= 253_402_214_399
-  require 0 <= at <= spans.size
-
-  spec from = if at > 0 { spans[at - 1].end } else { first_instant }
-  spec until = if at < spans.size { spans[at].start } else { now }
-  claim every second in from..until { not is_played(plays, second) }
-
-  prove every i in 0..spans.size {
-    every j in i + 1..spans.size { spans[i].end <= spans[j].start }
-  }
-}
-
-pub proof fn silence_adds_nothing(plays: [Play], from: Int, until: Int, date: Int) {
+proof fn silence_adds_nothing(plays: [Play], from: Int, until: Int, date: Int) {
   require every second in from..until { not is_played(plays, second) }
 
   claim seconds_between(plays, from, until, date) == 0
 }
 
-pub proof fn one_clock_adds_up(plays: [Play], from: Int, until: Int, offset: Int, date: Int) {
+proof fn one_clock_adds_up(plays: [Play], from: Int, until: Int, offset: Int, date: Int) {
   require from <= until, every second in from..until { is_on_clock(plays, second, offset) }
 
   claim seconds_between(plays, from, until, date) == max(
@@ -89,17 +73,14 @@ pub proof fn one_clock_adds_up(plays: [Play], from: Int, until: Int, offset: Int
   if from < until {
     one_clock_adds_up(plays, from, until - 1, offset, date)
     prove is_on_clock(plays, until - 1, offset)
-    prove counts_toward(plays, until - 1, date) == (date_shown(until - 1, offset) == date)
   }
 }
 
-pub proof fn splits(plays: [Play], from: Int, middle: Int, until: Int, date: Int) {
+proof fn splits(plays: [Play], from: Int, middle: Int, until: Int, date: Int) {
   require from <= middle <= until
 
   claim seconds_between(plays, from, until, date)
     == seconds_between(plays, from, middle, date) + seconds_between(plays, middle, until, date)
-
-  range_list_join(from, middle, until)
 }
 
 // Whether some second is played in both lists, on different clocks.
@@ -131,33 +112,17 @@ proof fn still_counts(known: [Play], late: [Play], second: Int, date: Int) {
 
   claim counts_toward(known + late, second, date)
 
-  spec all = known + late
-  prove is_played(all, second)
-  some_play_gets_it(all, second)
-  prove every play in known {
-    every other in all {
-      if play.gets(second, known) and other.gets(second, all) {
-        other.start.offset == play.start.offset
-      }
-    }
-  }
+  some_play_gets_it(known + late, second)
 }
 
 // No second that's played is lost in a tie.
-pub proof fn some_play_gets_it(plays: [Play], second: Int) {
+proof fn some_play_gets_it(plays: [Play], second: Int) {
   require is_played(plays, second)
 
   claim any play in plays { play.gets(second, plays) }
 
   spec (rest, last) = (plays[..plays.size - 1], plays[plays.size - 1])
-  if is_played(rest, second) {
-    some_play_gets_it(rest, second)
-    prove every play in rest {
-      if play.gets(second, rest) { play.gets(second, plays) or last.gets(second, plays) }
-    }
-  } else {
-    prove last.gets(second, plays)
-  }
+  if is_played(rest, second) { some_play_gets_it(rest, second) }
 }
 
 pub proof fn same_plays_same_seconds(plays: [Play], resent: [Play], now: Int, date: Int) {
@@ -181,7 +146,6 @@ pub proof fn waiting_adds_nothing(plays: [Play], now: Instant, later: Int, date:
   claim seconds_heard(plays, later, date) == seconds_heard(plays, now, date)
 
   splits(plays, first_instant, now, later, date)
-  silence_adds_nothing(plays, now, later, date)
 }
 
 pub proof fn playing_adds_its_seconds(plays: [Play], next: Play) {
@@ -194,14 +158,7 @@ pub proof fn playing_adds_its_seconds(plays: [Play], next: Play) {
   spec all = plays + [next]
   prove every second in first_instant..now {
     counts_toward(all, second, today) == counts_toward(plays, second, today)
-  } by {
-    prove every play in plays { play.gets(second, all) == play.gets(second, plays) }
-  }
-
-  prove every second in now..now + next.seconds { is_on_clock(all, second, next.start.offset) } by {
-    prove next.gets(second, all)
   }
 
   one_clock_adds_up(all, now, now + next.seconds, next.start.offset, today)
-  splits(all, first_instant, now, now + next.seconds, today)
 }

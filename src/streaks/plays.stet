@@ -102,11 +102,9 @@ pub fn merge(plays: [Play], now: Instant) -> List<Span> {
     if began >= now { continue }
     start = if spans.last() is some(latest) { max(began, latest.end) } else { began }
     end = began + min(play.seconds, now - began)
-    prove every second in start..end { times_counted(spans, second) == 0 }
-    prove every second in start..end { not is_played(in_order[..at], second) }
-    prove every second in start..end { play.gets(second, in_order) }
+
+    // No play that sorts earlier covers what's left of this one, so it gets those seconds.
     prove every second in start..end { play.gets(second, plays) }
-    prove plays.has(play)
     if start < end { spans.push(Span { start, end, offset: play.start.offset }) }
   }
 

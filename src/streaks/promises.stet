@@ -83,8 +83,6 @@ pub proof fn outlook_comes_true(rules: Rules, plays: [Play], now: ClockTime, mid
     heard.waiting_adds_nothing(plays, now.instant, midnight.instant, date)
   }
 
-  prove midnight.date() == today + 1
-  prove not has_distant_clocks(plays, midnight)
   midnight_keeps_earnings(rules, plays, now, midnight, before.days, after.days)
   midnight_settles_today(before, after, rules.tokens, today)
 }

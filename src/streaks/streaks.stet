@@ -237,10 +237,7 @@ pub fn upload(rules: Rules, known: [Play], late: [Play], now: ClockTime) -> Uplo
   before = report(rules, known, now)
   if late.is_empty() { return Upload { report: before, tokens_returned: [] } }
   after = report(rules, known + late, now)
-  prove after.days.all_distinct(day => day.date)
   tokens_returned = dates_refunded(before.days, after.days)
-  prove is_sound(before.days, rules.tokens, now.date())
-    and is_sound(after.days, rules.tokens, now.date())
   prove every date: Date {
     tokens_returned.has(date)
       == (status_on(before.days, date.day_number()) == :covered

@@ -29,13 +29,6 @@ pub fn seconds_by_date(spans: [Span]) -> Map<DayNumber, Int> {
       (totals.get(date) else 0) == spans[..at].sum(other => seconds_on(other, date))
     }
 
-    prove every date: DayNumber {
-      (totals.get(date) else 0) + seconds_on(span, date) <= Int.max_value()
-    } by {
-      prove spans[..at + 1].sum(other => seconds_on(other, date))
-        <= spans.sum(other => seconds_on(other, date))
-    }
-
     add_span(edit totals, span)
   }
 

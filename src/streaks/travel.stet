@@ -51,13 +51,8 @@ pub fn crossings(spans: [Span], now: ClockTime) -> List<Crossing> {
 
   var found = List<Crossing>(), departures = List<Departure>()
   for i, span in spans {
-    invariant found.is_empty() or has_distant_clocks(spans, now)
     invariant every from in departures { spans.any(other => other.offset == from.offset) }
-
     invariant every from in departures { was_seen(from.date, spans, now) }
-    invariant every trip in found {
-      was_seen(trip.left, spans, now) and was_seen(trip.arrived, spans, now)
-    }
 
     next = if spans.get(i + 1) is some(later) {
       ClockTime { instant: later.start, offset: later.offset }

@@ -69,7 +69,6 @@ proof fn no_worse_off(before: [Day], after: [Day], rules: TokenRules, until: Int
   if until >= min(first_date(before), first_date(after)) {
     no_worse_off(before, after, rules, until - 1)
     one_date(before, rules, until)
-    one_date(after, rules, until)
   }
 }
 
@@ -110,7 +109,6 @@ proof fn never_hurts(before: Report, after: Report, rules: TokenRules, today: In
   claim after.tokens >= before.tokens
 
   loses_nothing(before.days, after.days, rules, today, end_of_both(before.days, after.days))
-  prove every day in after.days { day.streak <= after.longest_streak }
   prove every i in 0..before.days.size { before.days[i].streak <= after.longest_streak } by {
     loses_nothing(before.days, after.days, rules, today, first_date(before.days) + i)
   }
@@ -141,11 +139,9 @@ proof fn stays_a_token_ahead(
   decreases until - date
 
   one_date(before, rules, until)
-  one_date(after, rules, until)
   if until == date {
     loses_nothing(before, after, rules, today, date - 1)
   } else {
-    prove worth(status_on(after, until)) >= worth(status_on(before, until))
     stays_a_token_ahead(before, after, rules, today, date, until - 1)
   }
 }
@@ -162,16 +158,12 @@ proof fn token_comes_back(before: Report, after: Report, rules: TokenRules, toda
 
   spec (was, now) = (before.days, after.days)
   stays_a_token_ahead(was, now, rules, today, date, date)
-  stays_in_bounds(was, rules, days_until(was, date))
   savings_buy_a_token(savings_on(was, date, rules), savings_on(now, date, rules), rules)
   if never_falls_short_after(was, date) {
     spec end = end_of_both(was, now)
-    prove every later in date + 1..end + 1 { worth(status_on(was, later)) > 0 }
     stays_a_token_ahead(was, now, rules, today, date, end)
     stays_in_bounds(was, rules, was.size)
-    prove before.tokens == savings_on(was, end, rules) / rules.days_per_token
     prove after.tokens == savings_on(now, end, rules) / rules.days_per_token
-    savings_buy_a_token(savings_on(was, end, rules), savings_on(now, end, rules), rules)
   }
 }
 

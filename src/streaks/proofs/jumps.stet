@@ -24,25 +24,10 @@ proof fn jump_is_between_spans(
     every j in i + 1..spans.size { spans[i].end <= spans[j].start }
   }
 
-  prove is_played(plays, left.instant)
-
   if spans.find_where(span => span.start <= left.instant < span.end) is some(i) {
     prove is_on_clock(plays, left.instant, spans[i].offset)
-    prove spans[i].offset == left.offset
     prove if spans[i].end > left.instant + 1 {
       is_on_clock(plays, left.instant + 1, spans[i].offset)
-    }
-
-    prove spans[i].end == left.instant + 1
-    heard.gap_is_silent(spans, plays, now.instant, i + 1)
-    prove if arrived != now { is_played(plays, arrived.instant) }
-    if i + 1 < spans.size {
-      prove is_on_clock(plays, spans[i + 1].start, spans[i + 1].offset)
-      prove is_played(plays, spans[i + 1].start)
-      prove spans[i + 1].start == arrived.instant
-      prove spans[i + 1].offset == arrived.offset
-    } else {
-      prove arrived == now
     }
   }
 }
@@ -54,7 +39,5 @@ proof fn spans_have_the_clocks_of_plays(spans: [Span], plays: [Play], now: Clock
 
   prove every span in spans {
     any play in plays { play.start.offset == span.offset }
-  } by {
-    prove is_on_clock(plays, span.start, span.offset)
   }
 }

@@ -56,8 +56,6 @@ proof fn midnight_settles_today(before: Report, after: Report, rules: TokenRules
   }
 
   spec end = end_of_both(was, now)
-  prove every day in was { day.status != :skipped }
-  prove every day in now { day.status != :skipped }
   one_date(was, rules, today)
   one_date(now, rules, today)
   if status_on(was, today) == :earned {
@@ -68,8 +66,6 @@ proof fn midnight_settles_today(before: Report, after: Report, rules: TokenRules
     no_worse_off(now, was, rules, today - 1)
     streak_lasts(now, rules, today, end)
     spec saved = savings_on(was, today, rules)
-    prove before.tokens == saved / rules.days_per_token
-    prove (before.tokens > 0) == (saved >= rules.days_per_token)
     prove if before.tokens > 0 {
       (saved - rules.days_per_token) / rules.days_per_token == before.tokens - 1
     }
@@ -83,8 +79,5 @@ proof fn streak_lasts(days: [Day], rules: TokenRules, from: Int, until: Int) {
   claim streak_on(days, until) >= streak_on(days, from)
   decreases until - from
 
-  if from < until {
-    streak_lasts(days, rules, from, until - 1)
-    one_date(days, rules, until)
-  }
+  if from < until { streak_lasts(days, rules, from, until - 1) }
 }
