@@ -1,6 +1,11 @@
 # Notes
 
 ## Open questions about the spec
+- **May a late upload ever cost a listener their streak?** It can, in two ways, even if it earns a
+  day. It can show that a date which looked skipped was spent at home. Or it can overlap a play on
+  another clock, and take those seconds to another date. Rule 4 is read as being about the day that
+  is earned, with the others as they were. To rule both out, a report would have to depend on the
+  order in which plays arrive, against rule 6, or on a more generous rule for clocks.
 - **Which dates does traveling skip?** Taken to the letter, only a clock that jumps 24 hours skips
   one. But someone who leaves Los Angeles on Monday night and lands in Sydney on Wednesday has lost
   Tuesday to a jump of 19. So any jump forward of 12 hours or more skips one date. A smaller jump

@@ -151,6 +151,26 @@ test "a late play that shows a later departure moves the token to the date spent
   expect uploaded.report.tokens == report(rules, known, now).tokens
 }
 
+// These are the two ways in which `upload` can take something back. NOTES.md asks whether it
+// should.
+test "a late play that shows that a date was spent at home can end the streak" {
+  now = at("2027-01-04T22:00:00+11:00")
+  expect report(rules, daily([1, 2]), now).current_streak == 2
+
+  after = upload(rules, daily([1, 2]), [play("2027-01-04T00:00:00-08:00", 600)], now).report
+  expect statuses(after) == [:earned, :earned, :missed, :earned]
+  expect after.current_streak == 1
+}
+
+test "a late play that began first on another clock takes the seconds to its own date" {
+  known = daily([1]) + [play("2027-01-02T23:00:00-08:00", 600)]
+  now = at("2027-01-03T12:00:00-08:00")
+  expect statuses(report(rules, known, now)) == [:earned, :earned, :open]
+
+  after = upload(rules, known, [play("2027-01-03T01:59:59-05:00", 600)], now).report
+  expect statuses(after) == [:earned, :missed, :earned]
+}
+
 test "a returned token doesn't go over the limit" {
   known = daily([1, 2, 3, 4, 5, 6, 8, 9, 10])
   uploaded = upload(rules, known, daily([7]), at("2027-01-10T20:00:00-08:00"))
