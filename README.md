@@ -53,24 +53,57 @@ of its length. [NOTES.md](NOTES.md) has the finer rules, and the open questions.
 
 ## What's proved
 
-- Merging counts each second that was played before `now` exactly once, and no other second. Each
-  date's total is the merged seconds that their clock shows on that date.
+These hold of `report` and `upload` themselves, for any rules, plays and time. The claims are in
+[streaks.stet](src/streaks/streaks.stet) and [promises.stet](src/streaks/promises.stet), and their
+terms in terms.stet, heard.stet and plays.stet. Neither call panics, short of running out of memory.
+
+**Seconds and dates**
+- A date's total is the number of seconds before `now` in which something was playing, and which the
+  clock of the play that began first shows on that date. So a second counts once, however many
+  devices played it. Neither the order of plays nor sending them twice changes a total.
+- The report lists an unbroken run of dates with today in it. No date with listening is left out,
+  unless it comes after one that's still open.
 - A date is earned exactly when its total reaches the minimum. It can't take a token or end a streak
-  until it's over, and a streak only ends on a missed date with no token left.
-- If the clock jumps forward by 12 hours or more from one merged play to the next, and one date lies
-  between them, that date isn't missed. A skipped date costs neither the streak nor a token.
-- If a date that took a token becomes earned, the listener has that token back. They stay a token
-  ahead, or else at `max_held`, at least until they next miss a date.
-- Turning dates into earned ones never shortens the current or longest streak, or leaves fewer
-  tokens. This and the last point take the other dates as unchanged.
+  until it's over.
+
+**Streaks and tokens**
+- The current and longest streaks, the tokens and the milestones are what the listed dates add up
+  to, by the table above. A streak only ends on a missed date with no token left.
+
+**Travel**
+- If the listener's clock jumps forward by 12 hours or more between one play and the next, or
+  between their last play and now, the first date in between is earned or skipped. So that holds for
+  someone who has landed and played nothing yet. A skipped date costs neither the streak nor a token.
+- No date is skipped unless two of the listener's clocks are 12 hours or more apart. Which other
+  dates a traveler is let off is only tested.
+
+**Late uploads, on any clocks**
+- `upload` gives the report that the plays would have given on time. If they bring a date that took
+  a token up to the minimum, it's listed as returned. A date is listed once, and only if it took a
+  token and is now earned or skipped.
+- An upload can only take back an earned or skipped date by undoing a skip, or by overlapping a play
+  on another clock. [NOTES.md](NOTES.md) asks whether it should.
+- If it takes back no such date, it never shortens the current or longest streak, or leaves fewer
+  tokens. The listener then has more tokens on each returned date than they had. If they've fallen
+  short on no date since, they're still a token ahead, or else at `max_held`.
+
+**Today, once every play has ended**
+- The time left runs to the listener's midnight. Playing from now, and stopping by then, earns today
+  exactly if it lasts for the seconds needed.
+
+**If no two of the listener's clocks are 12 hours apart**
+- Once every play has ended, the report at midnight with no more plays is what the outlook said.
+- Neither the order of plays nor sending them twice changes the streaks or the tokens.
 
 ## What's only tested
 
-- Whole reports match a slow, hour-by-hour model on random histories. That covers how the steps
-  above are joined, which clock gets overlapping seconds, journeys with stopovers, that a jump
-  excuses no more than one date, milestones and today's outlook.
-- The order of plays, and sending them twice, make no difference.
-- On one clock, a late upload never hurts, and lists the tokens that it returned.
-- A simulated traveler who listens on every date that they live through never misses one.
-- The command's input, output and errors, and its largest inputs: a million plays, and a history of
-  10,000 years.
+- Whole reports and uploads match a slow model, on random histories with trips and wrong clocks.
+  Half are on the hour. The rest have offsets such as +05:30 and +12:45, and keep landing a second to
+  either side of midnight and of the minimum. Beyond the proofs, that covers journeys with
+  stopovers, jumps with no whole date in between, and that a jump excuses no more than one date.
+- With clocks 12 hours or more apart, the outlook comes true, on those histories and on every short
+  journey among three clocks. The order of plays, and sending them twice, change nothing in a report.
+- A simulated traveler who listens on every date that they live through never misses one, even as
+  they land.
+- Reading times, and the command's input, output and errors. Its largest inputs are a million plays,
+  and a history of 10,000 years.
