@@ -71,6 +71,29 @@ test "the skipped date is kept for someone who has landed and played nothing yet
   expect statuses(next_day) == [:earned, :earned, :skipped, :missed, :open]
 }
 
+test "a date lost after a stopover is skipped, even if the first leg was a jump by itself" {
+  home = each("-05:00", "-08:00")  // Dubai is 9 hours ahead of one, and 12 ahead of the other.
+  plays = [play("2027-01-04T08:00:00{home}", 600), play("2027-01-05T21:00:00+04:00", 600)]
+  landed = report(rules, plays, at("2027-01-07T08:00:00+13:00"))
+  expect statuses(landed) == [:earned, :earned, :skipped, :open]
+}
+
+test "a date lost before a stopover is skipped, even if the last leg is a jump by itself" {
+  away = each("+11:00", "+13:00")  // London is 11 hours behind one, and 13 behind the other.
+  plays = daily([4]) + [play("2027-01-06T00:30:00Z", 600)]
+  landed = report(rules, plays, at("2027-01-07T14:00:00{away}"))
+  expect statuses(landed) == [:earned, :skipped, :earned, :open]
+}
+
+test "a song on the way to Sydney, with the clock set for Dubai, doesn't end the streak" {
+  known =
+    daily([3]) + [play("2027-01-04T08:00:00-08:00", 600), play("2027-01-06T14:00:00+11:00", 600)]
+
+  song = play("2027-01-04T22:00:00+04:00", 180)
+  uploaded = upload(rules, known, [song], at("2027-01-06T18:00:00+11:00"))
+  expect statuses(uploaded.report) == [:earned, :earned, :skipped, :earned]
+}
+
 test "each milestone is reached once, and outlasts its streak" {
   reported = report(rules, daily([1, 2, 4, 5, 6, 8, 9]), at("2027-01-20T12:00:00-08:00"))
   expect reported.milestones == [
