@@ -1,0 +1,76 @@
+// Compares a journey with the same one made in silence. It knows nothing of how jumps are found.
+import random
+import ./histories { History, day_length, hour, odd_offsets, one_of }
+import ./streaks { ClockTime, Play, Rules, TokenRules }
+
+const rules = Rules {
+  daily_minimum_seconds: 600,
+  tokens: TokenRules { days_per_token: 1, max_held: 0 },
+}
+
+const clocks = odd_offsets.filter(offset => -720 <= offset <= 840)
+
+// A play that may or may not earn its date.
+fn random_play(edit rng: random.Rng, instant: Int, offset: Int) -> Play {
+  Play { start: ClockTime { instant, offset }, seconds: one_of(edit rng, [180, 600]) }
+}
+
+// One stopover may be anywhere. If there are more, each is further along the way.
+fn stopover_clocks(edit rng: random.Rng, home: Int, away: Int) -> List<Int> {
+  if rng.chance(0.3) {
+    return [one_of(edit rng, clocks.filter(stop => stop != home and stop != away))]
+  }
+
+  clocks.filter(offset => home < offset < away and rng.chance(0.3))
+}
+
+// Returns a listener who has just landed on a clock 12 hours or more ahead, and the plays at their
+// stopovers. Those fit in 24 hours.
+fn random_journey(edit rng: random.Rng) -> (History, List<Play>) {
+  home = one_of(edit rng, clocks.filter(offset => offset <= 0))
+  away = one_of(edit rng, clocks.filter(offset => offset >= home + 720))
+  takeoff = rng.below(day_length)
+  plays = [
+    Play { start: ClockTime { instant: takeoff - day_length, offset: home }, seconds: 1200 },
+    random_play(edit rng, takeoff, home),
+  ]
+
+  stops = stopover_clocks(edit rng, home, away)
+  var on_the_way = List<Play>(), instant = takeoff + 600 + rng.below(30 * hour)
+  for offset in stops {
+    on_the_way.push(random_play(edit rng, instant, offset))
+    instant += 600 + rng.below(day_length / stops.size - 600)
+  }
+
+  landed = ClockTime { instant: instant + rng.below(16 * hour), offset: away }
+  (History { rules, plays, now: landed }, on_the_way)
+}
+
+fn expect_no_worse_for(on_the_way: [Play], silent: History) {
+  days = History { ..silent, plays: silent.plays + on_the_way }.report().days
+  expect days.count(day => day.status == :missed)
+    <= silent.report().days.count(day => day.status == :missed)
+
+  // Nor is a traveler let off more than a date for each 12 hours that their clock went forward.
+  jump = silent.now.offset - silent.plays[0].start.offset
+  expect days.count(day => day.status == :skipped) <= jump / 720
+}
+
+test "listening at stopovers never leaves more dates missed than silence would" (seed: u32) {
+  var rng = random.new(seed)
+  for _ in 0..10 {
+    (landed, on_the_way) = random_journey(edit rng)
+
+    // A stopover past the destination can be on tomorrow's date, and then today takes the skip
+    // until it's earned or over.
+    if on_the_way.all(play => play.start.offset < landed.now.offset) {
+      expect_no_worse_for(on_the_way, landed)
+    }
+
+    expect_no_worse_for(on_the_way, History {
+      rules,
+      plays: landed.plays + [random_play(edit rng, landed.now.instant, landed.now.offset)],
+      now: ClockTime { ..landed.now, instant: landed.now.instant + 2 * day_length },
+    })
+  }
+}
