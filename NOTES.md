@@ -35,11 +35,14 @@
   to the one further west if they began together. So a late play on another clock can move seconds
   to another date.
 - The legs of a journey add up to one jump, as long as the plays at its stopovers fit in 24 hours.
+  Each time that they add up to 12 hours afresh, it's another jump.
 - A late play can show that a date which looked skipped was really spent at home, or on a longer
   stop. That date then has to be earned like any other.
 - Plays don't say just when a clock jumped. The skipped date is the first that wasn't earned among
-  the dates between the plays on either side of the jump, or else the date of the play before it, or
-  else that of the play after it. The listener's clock now counts as a play after the last one.
+  the dates between the plays on either side of the jump. If the journey has more legs than it took
+  to make 12 hours, its other dates come next: the nearest before the jump, and then the nearest
+  after it. Or else it's the date of the play before the journey, or else that of the play after it.
+  The listener's clock now counts as a play after the last one.
 - So when a late upload earns the date that was taken as skipped, the skip moves to the next of
   those dates, and it's that date's token that comes back.
 - Tokens are listed as returned date by date. If the same upload shows that another date wasn't
@@ -47,9 +50,9 @@
 - A date that's lived twice is one day, and both visits add to it.
 - If the listener has flown back into an earlier date, that date is open again. A later date that
   they've already earned counts as soon as every date before it is earned or over.
-- Until a traveler plays something on their new clock, a midnight can move the skip from the date
-  that they left to the date that has just ended. The outlook allows for that, and then goes by the
-  streak and the tokens that they had on the date that they left.
+- Until a traveler plays something on their new clock, a midnight can move the skip from an earlier
+  date of their journey to the date that has just ended. The outlook allows for that, and then goes
+  by the streak and the tokens that they had on the earlier date.
 - Seconds after `now` don't count yet. A play of no seconds is ignored, and so is its clock.
 - Fractions of a second in a time are dropped.
 - A time has to be at least a day inside the years 0 to 9999, so that it has a date on every clock.

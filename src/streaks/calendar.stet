@@ -60,11 +60,11 @@ pub fn Calendar.new(spans: [Span], now: ClockTime, minimum: Minimum) -> Calendar
   trips = travel.crossings(spans, now)
   skipped = travel.skipped_dates(trips, earned)
   prove every trip in trips {
-    trip.left == now.date() or (seconds.get(trip.left) else 0) > 0
+    trip.journey.left == now.date() or (seconds.get(trip.journey.left) else 0) > 0
   }
 
   prove every trip in trips {
-    trip.arrived == now.date() or (seconds.get(trip.arrived) else 0) > 0
+    trip.journey.arrived == now.date() or (seconds.get(trip.journey.arrived) else 0) > 0
   }
 
   prove every date in skipped {

@@ -47,19 +47,56 @@ fn seconds_on(heard: [Sighting], date: Int) -> Int {
   heard.filter(seen => seen.date() == date).sum(seen => seen.end - seen.start)
 }
 
-fn dates_skipped(seen: [Sighting], earned: [Int]) -> List<Int> {
-  var skipped = List<Int>(), journey_start = 0
+// Whether the listener left a clock at `from`, and came to one 12 hours or more ahead at `to`, with
+// no more than stopovers in between.
+fn is_journey(seen: [Sighting], from: Int, to: Int) -> Bool {
+  seen[to].offset - seen[from].offset >= 12 * 60
+    and seen[to].offset != seen[to - 1].offset
+    and seen[to - 1].end - seen[from + 1].start <= 24 * hour
+    and seen[from + 1..to].all(stop => stop.offset != seen[from].offset)
+}
+
+// Returns the shortest journeys that share no leg, as positions among the sightings.
+fn jumps(seen: [Sighting]) -> List<(Int, Int)> {
+  var found = List<(Int, Int)>()
   for to in 1..seen.size {
-    for from in reverse journey_start..to {
-      if seen[to - 1].end - seen[from + 1].start > 24 * hour { break }
-      if seen[to].offset - seen[from].offset < 12 * 60 { continue }
-      var choices = List<Int>()
-      for date in seen[from].date() + 1..seen[to].date() { choices.push(date) }
-      choices.extend([seen[from].date(), seen[to].date()])
-      choices.retain(date => not earned.has(date) and not skipped.has(date))
-      if choices.first() is some(date) { skipped.push(date) }
-      journey_start = to
-      break
+    for from in reverse (found.last()?.1 else 0)..to {
+      if is_journey(seen, from, to) {
+        found.push((from, to))
+        break
+      }
+    }
+  }
+
+  found
+}
+
+fn dates_between(left: Int, arrived: Int) -> List<Int> {
+  List.filled_by(max(arrived - left - 1, 0), i => left + 1 + i)
+}
+
+fn dates_skipped(seen: [Sighting], earned: [Int]) -> List<Int> {
+  var skipped = List<Int>()
+  found = jumps(seen)
+  for i, (from, to) in found {
+    // The journeys through this jump's last leg count too, as far as the jumps on either side.
+    var left = seen[from].date(), arrived = seen[to].date()
+    for start in (found.get(i - 1)?.1 else 0)..to {
+      for end in to..(found.get(i + 1)?.1 else seen.size) {
+        if is_journey(seen, start, end) {
+          left = min(left, seen[start].date())
+          arrived = max(arrived, seen[end].date())
+        }
+      }
+    }
+
+    on_the_way = dates_between(left, arrived)
+    choices = dates_between(seen[from].date(), seen[to].date())
+      + on_the_way.filter(date => date < seen[to].date()).reversed()
+      + on_the_way
+      + [left, arrived]
+    if choices.first_where(date => not earned.has(date) and not skipped.has(date)) is some(date) {
+      skipped.push(date)
     }
   }
 

@@ -12,8 +12,13 @@ const min_jump_minutes = 12 * 60
 // Otherwise a song played between two flights would split the jump, and take its date away.
 const max_stopover_seconds = 24 * 60 * 60
 
-// Such a jump: the last date seen on the old clock, and the first one seen on the new clock.
-pub data Crossing { left: DayNumber, arrived: DayNumber }
+// The last date seen on an old clock, and the first one seen on a new clock.
+pub data Passage { left: DayNumber, arrived: DayNumber }
+
+// `jump` is the fewest legs that add up to half a day. `journey` takes in the legs around them too,
+// since the date may have been lost on any of those.
+pub data Crossing { jump: Passage, journey: Passage }
+  where journey.left <= jump.left and jump.arrived <= journey.arrived
 
 // A clock that the listener has lately left, their last date on it, and when they were next seen.
 data Departure { offset: Offset, date: DayNumber, landed: Instant }
@@ -33,26 +38,32 @@ pub spec fn was_seen(date: Int, spans: [Span], now: ClockTime) -> Bool {
 pub fn crossings(spans: [Span], now: ClockTime) -> List<Crossing> {
   claim every i in 1..spans.size {
     if spans[i].offset - spans[i - 1].offset >= 720 {
-      result.has(Crossing { left: spans[i - 1].last_date(), arrived: spans[i].first_date() })
+      result.any(
+        trip => trip.jump
+          == Passage { left: spans[i - 1].last_date(), arrived: spans[i].first_date() }
+      )
     }
   }
 
   claim if spans.last() is some(latest) and now.offset - latest.offset >= 720 {
-    result.has(Crossing { left: latest.last_date(), arrived: now.date() })
+    result.any(trip => trip.jump == Passage { left: latest.last_date(), arrived: now.date() })
   }
 
   // Nothing smaller is a crossing, such as summer time or a flight from New York to Paris.
   claim result.is_empty() or has_distant_clocks(spans, now)
 
-  // A crossing runs between dates on which the listener was seen.
+  // A journey runs between dates on which the listener was seen.
   claim every trip in result {
-    was_seen(trip.left, spans, now) and was_seen(trip.arrived, spans, now)
+    was_seen(trip.journey.left, spans, now) and was_seen(trip.journey.arrived, spans, now)
   }
 
-  var found = List<Crossing>(), departures = List<Departure>()
+  // `departures` are those since the latest jump, and `before_jump` those that led up to it.
+  var found = List<Crossing>(), departures = List<Departure>(), before_jump = List<Departure>()
   for i, span in spans {
     invariant every from in departures { spans.any(other => other.offset == from.offset) }
     invariant every from in departures { was_seen(from.date, spans, now) }
+    invariant every from in before_jump { was_seen(from.date, spans, now) }
+    invariant before_jump.is_empty() or not found.is_empty()
 
     next = if spans.get(i + 1) is some(later) {
       ClockTime { instant: later.start, offset: later.offset }
@@ -61,17 +72,32 @@ pub fn crossings(spans: [Span], now: ClockTime) -> List<Crossing> {
     }
 
     if next.offset == span.offset { continue }
-    departures.retain(
-      from => from.offset != span.offset and span.end - from.landed <= max_stopover_seconds
-    )
+    departures.retain(from => from.can_stop_over(span))
+    before_jump.retain(from => from.can_stop_over(span))
     departures.push(Departure { offset: span.offset, date: span.last_date(), landed: next.instant })
     if departures.last_where(from => skips_a_date(from.offset, next.offset)) is some(origin) {
-      found.push(Crossing { left: origin.date, arrived: next.date() })
-      departures.clear()
+      jump = Passage { left: origin.date, arrived: next.date() }
+      found.push(Crossing { jump, journey: jump })
+      before_jump = replace(edit departures, [])
+    }
+
+    for from in before_jump {
+      if skips_a_date(from.offset, next.offset) {
+        found[found.size - 1].widen_journey(from.date, next.date())
+      }
     }
   }
 
   found
+}
+
+// Whether this span can be a stopover on a journey that began with this departure.
+fn Departure.can_stop_over(self, span: Span) -> Bool {
+  span.offset != @offset and span.end - @landed <= max_stopover_seconds
+}
+
+fn Crossing.widen_journey(edit self, left: DayNumber, arrived: DayNumber) {
+  @journey = Passage { left: min(@journey.left, left), arrived: max(@journey.arrived, arrived) }
 }
 
 fn skips_a_date(from: Offset, to: Offset) -> Bool { to - from >= min_jump_minutes }
@@ -81,16 +107,14 @@ pub fn skipped_dates(trips: [Crossing], earned: Set<DayNumber>) -> Set<DayNumber
   // A date that went by between leaving and arriving is excused, or the first such if there are
   // more.
   claim every trip in trips {
-    every date in trip.left + 1..trip.arrived {
-      if all_earned(earned, trip.left + 1, date) { earned.has(date) or result.has(date) }
+    every date in trip.jump.left + 1..trip.jump.arrived {
+      if all_earned(earned, trip.jump.left + 1, date) { earned.has(date) or result.has(date) }
     }
   }
 
   // Traveling excuses nothing else.
   claim result.size <= trips.size
-  claim every date in result {
-    trips.any(trip => date == trip.left or date == trip.arrived or trip.left < date < trip.arrived)
-  }
+  claim every date in result { trips.any(trip => trip.journey.includes(date)) }
 
   var skipped = Set<DayNumber>()
   for trip in trips {
@@ -100,18 +124,36 @@ pub fn skipped_dates(trips: [Crossing], earned: Set<DayNumber>) -> Set<DayNumber
   skipped
 }
 
+pub spec fn Passage.includes(self, date: Int) -> Bool {
+  date == @left or date == @arrived or @left < date < @arrived
+}
+
 pub spec fn all_earned(earned: Set<DayNumber>, from: Int, until: Int) -> Bool {
   every date: DayNumber {
     if from <= date < until { earned.has(date) }
   }
 }
 
-// The dates at either end are candidates too. Otherwise a song played on the plane would show that
-// its date was lived, and cost the listener a streak that silence would have kept.
 fn Crossing.date_to_skip(self, earned: Set<DayNumber>, skipped: Set<DayNumber>) -> DayNumber? {
-  for date in @left + 1..@arrived {
-    if not earned.has(date) and not skipped.has(date) { return date }
+  for date in @jump.left + 1..@jump.arrived {
+    if needs_excuse(date, earned, skipped) { return date }
   }
 
-  [@left, @arrived].first_where(date => not earned.has(date) and not skipped.has(date))
+  // The rest of the journey is searched outward from the jump. So if midnight moves this skip into
+  // the jump, it passes over no date that fell short, which the outlook relies on.
+  for date in reverse @journey.left + 1..@jump.arrived {
+    if needs_excuse(date, earned, skipped) { return date }
+  }
+
+  for date in @journey.left + 1..@journey.arrived {
+    if needs_excuse(date, earned, skipped) { return date }
+  }
+
+  // The dates at either end are candidates too. Otherwise a song played on the plane would show
+  // that its date was lived, and cost the listener a streak that silence would have kept.
+  [@journey.left, @journey.arrived].first_where(date => needs_excuse(date, earned, skipped))
+}
+
+fn needs_excuse(date: DayNumber, earned: Set<DayNumber>, skipped: Set<DayNumber>) -> Bool {
+  not earned.has(date) and not skipped.has(date)
 }

@@ -1,9 +1,14 @@
 import ./helpers { at, day, span }
 
+fn direct(left: DayNumber, arrived: DayNumber) -> Crossing {
+  jump = Passage { left, arrived }
+  Crossing { jump, journey: jump }
+}
+
 test "flying west over the date line is a crossing" {
   los_angeles = span("2027-01-04T20:00:00-08:00", 900)
   sydney = span("2027-01-06T10:00:00+11:00", 900)
-  trip = Crossing { left: day("2027-01-04"), arrived: day("2027-01-06") }
+  trip = direct(day("2027-01-04"), day("2027-01-06"))
   expect crossings([los_angeles, sydney], at("2027-01-09T12:00:00+11:00")) == [trip]
 
   // It's known as soon as the listener's clock changes, before they play anything.
@@ -23,8 +28,7 @@ test "the legs of a journey add up, unless the listener stays over a day on the 
   new_york = span("2027-01-04T20:00:00-05:00", 900)
   dubai = span("2027-01-05T20:00:00+04:00", 180)
   now = at("2027-01-07T09:00:00+11:00")
-  expect crossings([new_york, dubai], now)
-    == [Crossing { left: day("2027-01-04"), arrived: day("2027-01-07") }]
+  expect crossings([new_york, dubai], now) == [direct(day("2027-01-04"), day("2027-01-07"))]
 
   expect crossings([new_york, dubai, span("2027-01-06T19:59:00+04:00", 60)], now).size == 1
   expect crossings([new_york, dubai, span("2027-01-06T19:59:00+04:00", 61)], now).is_empty()
@@ -36,23 +40,50 @@ test "a journey is one crossing, however it goes on" {
   expect crossings([los_angeles, sydney], at("2027-01-06T18:00:00+13:00")).size == 1
 }
 
+test "a journey takes in the legs after its jump, unless the listener stays over a day" {
+  los_angeles = span("2027-01-04T08:00:00-08:00", 900)
+  dubai = span("2027-01-05T20:00:00+04:00", 180)
+  now = at("2027-01-08T09:00:00+13:00")
+  trip = direct(day("2027-01-04"), day("2027-01-05"))
+  expect crossings([los_angeles, dubai, span("2027-01-06T19:59:00+04:00", 60)], now)
+    == [Crossing { ..trip, journey: Passage { ..trip.jump, arrived: day("2027-01-08") } }]
+
+  expect crossings([los_angeles, dubai, span("2027-01-06T19:59:00+04:00", 61)], now) == [trip]
+}
+
+test "a flight back home is no part of the journey" {
+  spans = [span("2027-01-04T08:00:00-08:00", 900), span("2027-01-05T20:00:00+04:00", 180)]
+  expect crossings(spans, at("2027-01-08T09:00:00-05:00"))
+    == [direct(day("2027-01-04"), day("2027-01-05"))]
+}
+
 fn skipped_by(trips: [Crossing], earned: [DayNumber]) -> List<DayNumber> {
   skipped_dates(trips, Set.of(earned)).keys().sorted()
 }
 
 test "a crossing skips a date in between, or else the first date, or else the last" {
-  trip = Crossing { left: 1, arrived: 3 }
+  trip = direct(1, 3)
   expect skipped_by([trip], []) == [2]
   expect skipped_by([trip], [2]) == [1]
   expect skipped_by([trip], [1, 2]) == [3]
   expect skipped_by([trip], [1, 2, 3]).is_empty()
 }
 
+test "a journey skips a date in its jump, or else the nearest before it, or else after it" {
+  trip = Crossing { ..direct(3, 5), journey: Passage { left: 1, arrived: 6 } }
+  expect skipped_by([trip], []) == [4]
+  expect skipped_by([trip], [4]) == [3]
+  expect skipped_by([trip], [3, 4]) == [2]
+  expect skipped_by([trip], [2, 3, 4]) == [5]
+  expect skipped_by([trip], [2, 3, 4, 5]) == [1]
+  expect skipped_by([trip], [1, 2, 3, 4, 5]) == [6]
+}
+
 test "one crossing doesn't excuse a week of silence" {
-  expect skipped_by([Crossing { left: 1, arrived: 9 }], [1, 9]) == [2]
+  expect skipped_by([direct(1, 9)], [1, 9]) == [2]
 }
 
 test "two crossings don't spend themselves on the same date" {
-  trips = [Crossing { left: 1, arrived: 2 }, Crossing { left: 2, arrived: 3 }]
+  trips = [direct(1, 2), direct(2, 3)]
   expect skipped_by(trips, [1]) == [2, 3]
 }
