@@ -158,6 +158,8 @@ proof fn token_comes_back(before: Report, after: Report, rules: TokenRules, toda
 
   spec (was, now) = (before.days, after.days)
   stays_a_token_ahead(was, now, rules, today, date, date)
+
+  // A lead of a token's price in savings is a whole token, however the division rounds.
   savings_buy_a_token(savings_on(was, date, rules), savings_on(now, date, rules), rules)
   if never_falls_short_after(was, date) {
     spec end = end_of_both(was, now)

@@ -24,6 +24,7 @@ proof fn jump_is_between_spans(
     every j in i + 1..spans.size { spans[i].end <= spans[j].start }
   }
 
+  // The span that holds `left` is on its clock, and ends there, or the next second would be played.
   if spans.find_where(span => span.start <= left.instant < span.end) is some(i) {
     prove is_on_clock(plays, left.instant, spans[i].offset)
     prove if spans[i].end > left.instant + 1 {

@@ -56,6 +56,8 @@ proof fn midnight_settles_today(before: Report, after: Report, rules: TokenRules
   }
 
   spec end = end_of_both(was, now)
+
+  // Today is the one date on which the two reports can part.
   one_date(was, rules, today)
   one_date(now, rules, today)
   if status_on(was, today) == :earned {
