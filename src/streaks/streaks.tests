@@ -94,6 +94,25 @@ test "a song on the way to Sydney, with the clock set for Dubai, doesn't end the
   expect statuses(uploaded.report) == [:earned, :earned, :skipped, :earned]
 }
 
+// NOTES.md asks the owner about the next two.
+test "a date spent flying from London to Sydney is missed, as the jump is only 11 hours" {
+  plays = [play("2027-01-04T20:00:00Z", 600)]
+  landed = report(rules, plays, at("2027-01-06T06:10:00+11:00"))
+  expect statuses(landed) == [:earned, :missed, :open]
+}
+
+test "flying back into a missed date holds back a later one, and its milestone, until midnight" {
+  plays = [1, 2, 3, 4, 6].map(day => play("2027-01-0{day}T01:00:00+13:00", 600))
+  takeoff = report(rules, plays, at("2027-01-06T02:00:00+13:00"))
+  expect (takeoff.longest_streak, takeoff.milestones.size) == (5, 2)
+
+  landed = report(rules, plays, at("2027-01-05T12:00:00-10:00"))
+  expect (landed.longest_streak, landed.milestones.size) == (4, 1)
+
+  midnight = report(rules, plays, at("2027-01-06T00:00:00-10:00"))
+  expect midnight.days == takeoff.days
+}
+
 test "each milestone is reached once, and outlasts its streak" {
   reported = report(rules, daily([1, 2, 4, 5, 6, 8, 9]), at("2027-01-20T12:00:00-08:00"))
   expect reported.milestones == [
