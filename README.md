@@ -27,7 +27,8 @@ Ann plays on two devices at once, uploads January 3 late, and flies from Los Ang
 The command reads a file like [examples/trip.json](examples/trip.json), or standard input. In it,
 `milestones`, `late_plays` and `device` are optional, and every time carries the listener's clock
 offset. `--json` prints a line of JSON for each listener. It exits with 1 for a mistake in the
-input, 2 for a wrong option or a file that can't be read, and 3 if output was lost.
+input, 2 for a wrong option or a file that can't be read, 3 if output was lost, and 141 if the
+reader of its output went away.
 
 ## Use the library
 
@@ -74,18 +75,19 @@ terms in terms.stet, heard.stet and plays.stet. Neither call panics, short of ru
 - If the listener's clock jumps forward by 12 hours or more between one play and the next, or
   between their last play and now, the first date in between is earned or skipped. So that holds for
   someone who has landed and played nothing yet. A skipped date costs neither the streak nor a token.
-- No date is skipped unless two of the listener's clocks are 12 hours or more apart. Which other
-  dates a traveler is let off is only tested.
+- No date is skipped unless two of the listener's clocks are 12 hours or more apart. Once they are,
+  even by one play long ago, which other dates are skipped is only tested. So is a journey with
+  plays at its stopovers.
 
 **Late uploads, on any clocks**
 - `upload` gives the report that the plays would have given on time. If they bring a date that took
   a token up to the minimum, it's listed as returned. A date is listed once, and only if it took a
   token and is now earned or skipped.
-- An upload can only take back an earned or skipped date by undoing a skip, or by overlapping a play
-  on another clock. [NOTES.md](NOTES.md) asks whether it should.
-- If it takes back no such date, it never shortens the current or longest streak, or leaves fewer
-  tokens. The listener then has more tokens on each returned date than they had. If they've fallen
-  short on no date since, they're still a token ahead, or else at `max_held`.
+- An upload that undoes no skip, and overlaps no play on another clock, takes back no earned date.
+  Which uploads undo a skip is only tested. [NOTES.md](NOTES.md) asks whether any should.
+- If it takes back no earned or skipped date, it never shortens the current or longest streak, or
+  leaves fewer tokens. The listener then has more tokens on each returned date than they had. If
+  they've fallen short on no date since, they're still a token ahead, or else at `max_held`.
 
 **Today, once every play has ended**
 - The time left runs to the listener's midnight. Playing from now, and stopping by then, earns today
@@ -104,6 +106,7 @@ terms in terms.stet, heard.stet and plays.stet. Neither call panics, short of ru
 - With clocks 12 hours or more apart, the outlook comes true, on those histories and on every short
   journey among three clocks. The order of plays, and sending them twice, change nothing in a report.
 - A simulated traveler who listens on every date that they live through never misses one, even as
-  they land.
+  they land. Listening at one stopover, or at several along the way, never leaves more dates missed
+  than silence would.
 - Reading times, and the command's input, output and errors. Its largest inputs are a million plays,
   and a history of 10,000 years.

@@ -227,8 +227,8 @@ pub fn upload(rules: Rules, known: [Play], late: [Play], now: ClockTime) -> Uplo
     }
   }
 
-  // Overlapping a play on another clock, or undoing a skip, are the only ways to take anything
-  // back.
+  // An earned date is only taken back by overlapping a play on another clock, or along with a skip.
+  // This doesn't limit which uploads may undo a skip.
   claim if not heard.overlap_across_clocks(known, late)
       and keeps_skips(earlier.days, result.report.days) {
     takes_nothing_back
