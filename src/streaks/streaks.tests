@@ -94,11 +94,10 @@ test "a song on the way to Sydney, with the clock set for Dubai, doesn't end the
   expect statuses(uploaded.report) == [:earned, :earned, :skipped, :earned]
 }
 
-// NOTES.md asks the owner about the next two.
-test "a date spent flying from London to Sydney is missed, as the jump is only 11 hours" {
+test "a date spent flying from London to Sydney is skipped as soon as the listener lands" {
   plays = [play("2027-01-04T20:00:00Z", 600)]
   landed = report(rules, plays, at("2027-01-06T06:10:00+11:00"))
-  expect statuses(landed) == [:earned, :missed, :open]
+  expect statuses(landed) == [:earned, :skipped, :open]
 }
 
 test "flying back into a missed date holds back a later one, and its milestone, until midnight" {

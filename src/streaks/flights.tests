@@ -1,0 +1,73 @@
+// Real flights, on either side of the smallest jump that skips a date.
+import ./helpers { at, play }
+import ./streaks { Play, Report, Rules, Status, TokenRules, report }
+
+const rules = Rules {
+  daily_minimum_seconds: 600,
+  tokens: TokenRules { days_per_token: 7, max_held: 2 },
+}
+
+// A quarter of an hour from each of these times in 2027.
+fn played(starts: [Str]) -> List<Play> { starts.map(start => play("2027-{start}", 900)) }
+
+fn statuses(reported: Report) -> List<Status> { reported.days.map(day => day.status) }
+
+fn london_to_sydney() -> List<Play> {
+  played(["01-03T18:00:00+00:00", "01-04T18:00:00+00:00", "01-06T09:00:00+11:00"])
+}
+
+test "the date spent flying from London to Sydney is skipped" {
+  landed = report(rules, london_to_sydney(), at("2027-01-06T12:00:00+11:00"))
+  expect statuses(landed) == [:earned, :earned, :skipped, :earned]
+  expect landed.current_streak == 3
+}
+
+test "flying from London to Sydney takes no token" {
+  generous = Rules { ..rules, tokens: TokenRules { days_per_token: 2, max_held: 2 } }
+  landed = report(generous, london_to_sydney(), at("2027-01-06T12:00:00+11:00"))
+  expect statuses(landed) == [:earned, :earned, :skipped, :earned]
+  expect (landed.current_streak, landed.tokens) == (3, 1)
+}
+
+test "the legs from London to Singapore and on to Sydney add up" {
+  plays = london_to_sydney() + [play("2027-01-05T18:30:00+08:00", 180)]
+  landed = report(rules, plays, at("2027-01-06T12:00:00+11:00"))
+  expect statuses(landed) == [:earned, :earned, :skipped, :earned]
+  expect landed.current_streak == 3
+}
+
+test "a jump of exactly 9 hours skips a date, before anything is played on the new clock" {
+  plays = played(["07-04T18:00:00+01:00", "07-05T18:00:00+01:00"])
+  landed = report(rules, plays, at("2027-07-07T06:00:00+10:00"))
+  expect statuses(landed) == [:earned, :earned, :skipped, :open]
+  expect (landed.current_streak, landed.today.outlook) == (2, :streak_ends)
+}
+
+test "a jump of 8 hours 59 minutes skips none" {
+  plays = played(["07-04T18:00:00+01:01", "07-05T18:00:00+01:01"])
+  landed = report(rules, plays, at("2027-07-07T06:00:00+10:00"))
+  expect statuses(landed) == [:earned, :earned, :missed, :open]
+  expect landed.current_streak == 0
+}
+
+test "one jump excuses only one of two silent dates" {
+  plays = played(["01-03T18:00:00+00:00", "01-04T18:00:00+00:00", "01-07T09:00:00+11:00"])
+  landed = report(rules, plays, at("2027-01-07T12:00:00+11:00"))
+  expect statuses(landed) == [:earned, :earned, :skipped, :missed, :earned]
+  expect (landed.current_streak, landed.longest_streak) == (1, 2)
+}
+
+test "Los Angeles to Paris and on to Sydney is two jumps, which skip a date each" {
+  plays = played(["01-03T10:00:00-08:00", "01-04T10:00:00-08:00", "01-07T09:00:00+11:00"])
+    + [play("2027-01-05T13:00:00+01:00", 180)]
+  landed = report(rules, plays, at("2027-01-07T12:00:00+11:00"))
+  expect statuses(landed) == [:earned, :earned, :skipped, :skipped, :earned]
+  expect landed.current_streak == 3
+}
+
+test "flying from Sydney to London excuses nothing" {
+  plays = played(["01-03T10:00:00+11:00", "01-04T10:00:00+11:00", "01-06T09:00:00+00:00"])
+  landed = report(rules, plays, at("2027-01-06T12:00:00+00:00"))
+  expect statuses(landed) == [:earned, :earned, :missed, :earned]
+  expect landed.current_streak == 1
+}
