@@ -26,9 +26,9 @@ pub fn Calendar.new(spans: [Span], now: ClockTime, minimum: Minimum) -> Calendar
     result.seconds_on(date) == spans.sum(span => tally.seconds_on(span, date))
   }
 
-  // Someone who leaves on Monday and lands across the date line on Wednesday hasn't missed Tuesday.
+  // Someone who leaves on Monday and lands 9 hours ahead on Wednesday hasn't missed Tuesday.
   claim every i in 1..spans.size {
-    if spans[i].offset - spans[i - 1].offset >= 720
+    if spans[i].offset - spans[i - 1].offset >= 540
         and spans[i].first_date() >= spans[i - 1].last_date() + 2 {
       result.mark(spans[i - 1].last_date() + 1) is :earned | :skipped
     }
@@ -36,7 +36,7 @@ pub fn Calendar.new(spans: [Span], now: ClockTime, minimum: Minimum) -> Calendar
 
   // That holds as soon as they've landed, before they play anything.
   claim if spans.last() is some(latest)
-      and now.offset - latest.offset >= 720
+      and now.offset - latest.offset >= 540
       and now.date() >= latest.last_date() + 2 {
     result.mark(latest.last_date() + 1) is :earned | :skipped
   }

@@ -6,9 +6,9 @@ pub const hour = 3600
 pub const day_length = 24 * hour
 pub const zones = [-11, -10, -8, -5, 0, 1, 4, 11, 13, 14]
 
-// In minutes. From -09:30, +02:30 is a jump of just 12 hours and +02:29 isn't. The last two are the
+// In minutes. From -08:00, +01:00 is a jump of just 9 hours and +00:59 isn't. The last two are the
 // furthest that a clock may be from UTC.
-pub const odd_offsets = [-660, -570, -480, -210, 0, 149, 150, 330, 345, 765, 840, -1439, 1439]
+pub const odd_offsets = [-660, -570, -480, -210, 0, 59, 60, 330, 345, 765, 840, -1439, 1439]
 
 pub data History { rules: Rules, plays: List<Play>, now: ClockTime }
 

@@ -47,10 +47,10 @@ fn seconds_on(heard: [Sighting], date: Int) -> Int {
   heard.filter(seen => seen.date() == date).sum(seen => seen.end - seen.start)
 }
 
-// Whether the listener left a clock at `from`, and came to one 12 hours or more ahead at `to`, with
+// Whether the listener left a clock at `from`, and came to one 9 hours or more ahead at `to`, with
 // no more than stopovers in between.
 fn is_journey(seen: [Sighting], from: Int, to: Int) -> Bool {
-  seen[to].offset - seen[from].offset >= 12 * 60
+  seen[to].offset - seen[from].offset >= 9 * 60
     and seen[to].offset != seen[to - 1].offset
     and seen[to - 1].end - seen[from + 1].start <= 24 * hour
     and seen[from + 1..to].all(stop => stop.offset != seen[from].offset)
@@ -286,8 +286,8 @@ test "someone who listens on every date that they live through never misses one"
 }
 
 // This traveler can't play in the air, and looks at their streak on landing, before they've played
-// anything there. No flight is so long that it takes up a whole date without crossing the date
-// line.
+// anything there. A flight may take up one whole date if it ends 9 hours or more ahead, and
+// otherwise none.
 test "someone who has just landed hasn't missed a date in the air" (seed: u32) {
   var rng = random.new(seed), plays = List<Play>(), lived = Set<Int>()
   var instant = 0, offset = 0
@@ -303,7 +303,8 @@ test "someone who has just landed hasn't missed a date in the air" (seed: u32) {
     }
 
     destination = one_of(edit rng, odd_offsets.filter(other => -720 <= other <= 840))
-    instant += rng.below(if destination - offset >= 720 { 20 * 60 } else { 12 * 60 }) * 60
+    jump = destination - offset
+    instant += rng.below((if jump >= 540 { 48 * 60 } else { 24 * 60 }) - jump) * 60
     offset = destination
 
     landed = streaks.report(rules, plays, ClockTime { instant, offset })

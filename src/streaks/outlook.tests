@@ -99,17 +99,19 @@ test "a streak that began after the date that falls due is safe" {
 }
 
 // Random histories seldom move a skip at midnight, so this tries every short journey among three
-// clocks, after two days at home.
+// clocks, after two days at home. The first set is two jumps wide. In the second, one step east is
+// too small for a jump and the other is just enough.
 test "the outlook comes true on every short journey" {
+  (west, middle) = each((-600, 60), (-240, 240))
   var plays = [1, 2].map(day => play("2027-01-0{day}T20:00:00+13:00", 600))
   var instant = plays[1].start.instant
   for _ in 0..2 {
     instant += each(5, 17, 29) * hour
-    start = ClockTime { instant, offset: each(-600, 60, 780) }
+    start = ClockTime { instant, offset: each(west, middle, 780) }
     plays.push(Play { start, seconds: each(599, 600) })
   }
 
-  now = ClockTime { instant: instant + each(5, 17, 41) * hour, offset: each(-600, 60, 780) }
+  now = ClockTime { instant: instant + each(5, 17, 41) * hour, offset: each(west, middle, 780) }
   tokens = TokenRules { days_per_token: each(1, 3), max_held: 1 }
   expect_outlook_to_come_true(History {
     rules: Rules { daily_minimum_seconds: 600, tokens },

@@ -2,7 +2,7 @@
 part of streaks
 
 // Neither the order of plays nor sending them again changes any date's seconds. Nor does it change
-// the streaks or the tokens of a listener whose clocks are less than 12 hours apart.
+// the streaks or the tokens of a listener whose clocks are less than 9 hours apart.
 pub proof fn order_and_repeats_change_nothing(
   rules: Rules,
   plays: [Play],
@@ -60,7 +60,7 @@ pub proof fn playing_what_is_needed_earns_today(
 }
 
 // If nothing more is played, the report at midnight is what the outlook said. This leaves out
-// listeners with clocks 12 hours apart, for whom outlook.tests tries the same.
+// listeners with clocks 9 hours apart, for whom outlook.tests tries the same.
 pub proof fn outlook_comes_true(rules: Rules, plays: [Play], now: ClockTime, midnight: ClockTime) {
   require heard.all_ended(plays, now.instant), not has_distant_clocks(plays, now)
   require midnight.offset == now.offset, midnight.instant == now.instant + now.seconds_left()

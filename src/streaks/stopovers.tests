@@ -24,11 +24,11 @@ fn stopover_clocks(edit rng: random.Rng, home: Int, away: Int) -> List<Int> {
   clocks.filter(offset => home < offset < away and rng.chance(0.3))
 }
 
-// Returns a listener who has just landed on a clock 12 hours or more ahead, and the plays at their
+// Returns a listener who has just landed on a clock 9 hours or more ahead, and the plays at their
 // stopovers. Those fit in 24 hours.
 fn random_journey(edit rng: random.Rng) -> (History, List<Play>) {
   home = one_of(edit rng, clocks.filter(offset => offset <= 0))
-  away = one_of(edit rng, clocks.filter(offset => offset >= home + 720))
+  away = one_of(edit rng, clocks.filter(offset => offset >= home + 540))
   takeoff = rng.below(day_length)
   plays = [
     Play { start: ClockTime { instant: takeoff - day_length, offset: home }, seconds: 1200 },
@@ -51,9 +51,9 @@ fn expect_no_worse_for(on_the_way: [Play], silent: History) {
   expect days.count(day => day.status == :missed)
     <= silent.report().days.count(day => day.status == :missed)
 
-  // Nor is a traveler let off more than a date for each 12 hours that their clock went forward.
+  // Nor is a traveler let off more than a date for each 9 hours that their clock went forward.
   jump = silent.now.offset - silent.plays[0].start.offset
-  expect days.count(day => day.status == :skipped) <= jump / 720
+  expect days.count(day => day.status == :skipped) <= jump / 540
 }
 
 test "listening at stopovers never leaves more dates missed than silence would" (seed: u32) {

@@ -87,7 +87,7 @@ pub fn report(rules: Rules, plays: [Play], now: ClockTime) -> Report {
     }
   }
 
-  // Someone who leaves on Monday and is across the date line on Wednesday hasn't missed Tuesday,
+  // Someone who leaves on Monday and is 9 hours ahead on Wednesday hasn't missed Tuesday,
   // whether or not they've played anything since. Nobody is let off a date without such clocks.
   claim every left: ClockTime, arrived: ClockTime {
     if is_jump(left, arrived, plays, now) and left.date() + 1 < arrived.date() {

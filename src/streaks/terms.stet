@@ -45,10 +45,10 @@ pub spec fn adds_up(days: [Day], rules: TokenRules) -> Bool {
   }
 }
 
-// Whether the listener was last heard at `left`, and next seen at `arrived` on a clock 12 hours or
+// Whether the listener was last heard at `left`, and next seen at `arrived` on a clock 9 hours or
 // more ahead. That's when they next played something, or now if they've played nothing since.
 pub spec fn is_jump(left: ClockTime, arrived: ClockTime, plays: [Play], now: ClockTime) -> Bool {
-  arrived.offset - left.offset >= 720
+  arrived.offset - left.offset >= 540
     and left.instant < arrived.instant
     and is_on_clock(plays, left.instant, left.offset)
     and (every second in left.instant + 1..arrived.instant { not is_played(plays, second) })
@@ -56,11 +56,11 @@ pub spec fn is_jump(left: ClockTime, arrived: ClockTime, plays: [Play], now: Clo
       or (arrived.instant < now.instant and is_on_clock(plays, arrived.instant, arrived.offset)))
 }
 
-// Whether some play's clock is 12 hours or more behind another's, or behind the listener's now.
+// Whether some play's clock is 9 hours or more behind another's, or behind the listener's now.
 pub spec fn has_distant_clocks(plays: [Play], now: ClockTime) -> Bool {
   any play in plays {
-    now.offset - play.start.offset >= 720
-      or any other in plays { other.start.offset - play.start.offset >= 720 }
+    now.offset - play.start.offset >= 540
+      or any other in plays { other.start.offset - play.start.offset >= 540 }
   }
 }
 

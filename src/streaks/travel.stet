@@ -23,10 +23,10 @@ pub data Crossing { jump: Passage, journey: Passage }
 // A clock that the listener has lately left, their last date on it, and when they were next seen.
 data Departure { offset: Offset, date: DayNumber, landed: Instant }
 
-// Whether some span's clock is 12 hours or more behind another's, or behind the listener's now.
+// Whether some span's clock is 9 hours or more behind another's, or behind the listener's now.
 pub spec fn has_distant_clocks(spans: [Span], now: ClockTime) -> Bool {
   any span in spans {
-    now.offset - span.offset >= 720 or any other in spans { other.offset - span.offset >= 720 }
+    now.offset - span.offset >= 540 or any other in spans { other.offset - span.offset >= 540 }
   }
 }
 
@@ -37,7 +37,7 @@ pub spec fn was_seen(date: Int, spans: [Span], now: ClockTime) -> Bool {
 // Returns the crossings in a timeline, including one since its last span.
 pub fn crossings(spans: [Span], now: ClockTime) -> List<Crossing> {
   claim every i in 1..spans.size {
-    if spans[i].offset - spans[i - 1].offset >= 720 {
+    if spans[i].offset - spans[i - 1].offset >= 540 {
       result.any(
         trip => trip.jump
           == Passage { left: spans[i - 1].last_date(), arrived: spans[i].first_date() }
@@ -45,7 +45,7 @@ pub fn crossings(spans: [Span], now: ClockTime) -> List<Crossing> {
     }
   }
 
-  claim if spans.last() is some(latest) and now.offset - latest.offset >= 720 {
+  claim if spans.last() is some(latest) and now.offset - latest.offset >= 540 {
     result.any(trip => trip.jump == Passage { left: latest.last_date(), arrived: now.date() })
   }
 
