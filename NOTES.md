@@ -1,12 +1,6 @@
 # Notes
 
 ## Open questions about the spec
-- **Which dates does traveling skip?** Taken to the letter, only a clock that jumps 24 hours skips
-  one. But someone who leaves Los Angeles on Monday night and lands in Sydney on Wednesday has lost
-  Tuesday to a jump of 19. So any jump forward of 12 hours or more skips one date. A smaller jump
-  only makes a day shorter, and that day still has to be earned. **So someone who leaves London on
-  Monday night and lands in Sydney on Wednesday, a jump of 11, has missed Tuesday.** A limit of 9
-  hours would cover them all year, but would give a free date to anyone flying Los Angeles to Paris.
 - **May a late upload ever cost a listener their streak?** It can, in two ways, even if it earns a
   day. It can show that a date which looked skipped was spent at home, at the destination or on a
   long stop. Or it can overlap a play on another clock, and take those seconds to another date.
@@ -14,7 +8,7 @@
   out, a report would have to depend on the order in which plays arrive, against rule 6, or on a
   more generous rule for clocks.
 - **Can every device's clock be trusted?** They all are, which cuts both ways. A listener who keeps
-  switching between two clocks 12 hours or more apart looks like a traveler, and two seconds of that
+  switching between two clocks 9 hours or more apart looks like a traveler, and two seconds of that
   a day keep a streak forever. And a traveler whose offline player is still on home time looks as if
   they stayed at home, so the date that they skipped can end their streak. The alternative is for
   the service to put the listener's own offset on each play, in place of the device's.
@@ -31,7 +25,8 @@
 
 ## Rules that must always hold
 1. Seconds that I play on two devices at once count only once, and no second that I play is lost.
-2. A date that I skipped by traveling never breaks my streak, and never costs me a token.
+2. A date that I skipped by a jump of 9 hours or more never breaks my streak or costs me a token,
+   even before I've played anything on the new clock.
 3. When a late upload proves that I earned a day, I get back any token spent on that day.
 4. Turning a day into an earned one never leaves me with a shorter streak or fewer tokens.
 5. My streak only breaks on a date that is over, that I missed, and that I had no token for.
@@ -39,6 +34,8 @@
 7. What I'm told about today comes true, if nothing is still playing and my clock doesn't change:
    midnight brings what the outlook said if I play nothing more, and playing the seconds needed in
    the time left earns the day.
+8. One jump excuses one date at most.
+9. If no two of my clocks are 9 hours or more apart, none of my dates is skipped.
 
 ## Other rules
 - A play belongs to the clock that it began on, and is split at that clock's midnight.
@@ -46,12 +43,12 @@
   to the one further west if they began together. So a late play on another clock can move seconds
   to another date.
 - The legs of a journey add up to one jump, as long as the plays at its stopovers fit in 24 hours.
-  Each time that they add up to 12 hours afresh, it's another jump.
+  Each time that they add up to 9 hours afresh, it's another jump.
 - A late play can show that a date which looked skipped was really spent at home, at the destination
   or on a longer stop. That date then has to be earned like any other.
 - Plays don't say just when a clock jumped. The skipped date is the first that wasn't earned among
   the dates between the plays on either side of the jump. If the journey has more legs than it took
-  to make 12 hours, its other dates come next: the nearest before the jump, and then the nearest
+  to make 9 hours, its other dates come next: the nearest before the jump, and then the nearest
   after it. Or else it's the date of the play before the journey, or else that of the play after it.
   The listener's clock now counts as a play after the last one.
 - So when a late upload earns the date that was taken as skipped, the skip moves to the next of

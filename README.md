@@ -43,7 +43,7 @@ reads no clock. [examples/demo.stet](examples/demo.stet) is a whole program that
 | A date is | When | The streak |
 |-|-|-|
 | `earned` | it has the daily minimum, on the listener's own clock | grows by one |
-| `skipped` | the clock jumped forward by 12 hours or more, which excuses one date | is kept |
+| `skipped` | the clock jumped forward by 9 hours or more, which excuses one date | is kept |
 | `open` | it isn't over yet | is kept |
 | `covered` | it fell short, and a token was spent on it | is kept |
 | `missed` | it fell short, and there was no token | ends |
@@ -51,6 +51,10 @@ reads no clock. [examples/demo.stet](examples/demo.stet) is a whole program that
 A streak earns a token for every `days_per_token` earned days. Progress waits while the listener
 holds `max_held`, and is lost if the streak ends. A milestone is reached once, by the first streak
 of its length. [NOTES.md](NOTES.md) has the finer rules, and the open questions.
+
+Plays can't show who was really in the air, so the limit of 9 hours is one simple rule, and it errs
+both ways. Los Angeles to Paris excuses a date that may have been lived. Paris to Sydney in July, a
+jump of 8 hours, excuses none.
 
 ## What's proved
 
@@ -72,10 +76,10 @@ terms in terms.stet, heard.stet and plays.stet. Neither call panics, short of ru
   to, by the table above. A streak only ends on a missed date with no token left.
 
 **Travel**
-- If the listener's clock jumps forward by 12 hours or more between one play and the next, or
+- If the listener's clock jumps forward by 9 hours or more between one play and the next, or
   between their last play and now, the first date in between is earned or skipped. So that holds for
   someone who has landed and played nothing yet. A skipped date costs neither the streak nor a token.
-- No date is skipped unless two of the listener's clocks are 12 hours or more apart. Once they are,
+- No date is skipped unless two of the listener's clocks are 9 hours or more apart. Once they are,
   even by one play long ago, which other dates are skipped is only tested. So is a journey with
   plays at its stopovers.
 
@@ -93,7 +97,7 @@ terms in terms.stet, heard.stet and plays.stet. Neither call panics, short of ru
 - The time left runs to the listener's midnight. Playing from now, and stopping by then, earns today
   exactly if it lasts for the seconds needed.
 
-**If no two of the listener's clocks are 12 hours apart**
+**If no two of the listener's clocks are 9 hours apart**
 - Once every play has ended, the report at midnight with no more plays is what the outlook said.
 - Neither the order of plays nor sending them twice changes the streaks or the tokens.
 
@@ -103,7 +107,7 @@ terms in terms.stet, heard.stet and plays.stet. Neither call panics, short of ru
   Half are on the hour. The rest have offsets such as +05:30 and +12:45, and keep landing a second to
   either side of midnight and of the minimum. Beyond the proofs, that covers journeys with
   stopovers, jumps with no whole date in between, and that a jump excuses no more than one date.
-- With clocks 12 hours or more apart, the outlook comes true, on those histories and on every short
+- With clocks 9 hours or more apart, the outlook comes true, on those histories and on every short
   journey among three clocks. The order of plays, and sending them twice, change nothing in a report.
 - A simulated traveler who listens on every date that they live through never misses one, even as
   they land. Listening at one stopover, or at several along the way, never leaves more dates missed

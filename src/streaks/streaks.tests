@@ -72,14 +72,15 @@ test "the skipped date is kept for someone who has landed and played nothing yet
 }
 
 test "a date lost after a stopover is skipped, even if the first leg was a jump by itself" {
-  home = each("-05:00", "-08:00")  // Dubai is 9 hours ahead of one, and 12 ahead of the other.
+  home = each("-04:00", "-05:00", "-08:00")  // Dubai is 8, 9 and 12 hours ahead of these.
+  away = each("+12:00", "+13:00")            // These are 8 and 9 hours ahead of Dubai.
   plays = [play("2027-01-04T08:00:00{home}", 600), play("2027-01-05T21:00:00+04:00", 600)]
-  landed = report(rules, plays, at("2027-01-07T08:00:00+13:00"))
+  landed = report(rules, plays, at("2027-01-07T08:00:00{away}"))
   expect statuses(landed) == [:earned, :earned, :skipped, :open]
 }
 
 test "a date lost before a stopover is skipped, even if the last leg is a jump by itself" {
-  away = each("+11:00", "+13:00")  // London is 11 hours behind one, and 13 behind the other.
+  away = each("+08:00", "+11:00", "+13:00")  // Only the first is less than a jump from London.
   plays = daily([4]) + [play("2027-01-06T00:30:00Z", 600)]
   landed = report(rules, plays, at("2027-01-07T14:00:00{away}"))
   expect statuses(landed) == [:earned, :skipped, :earned, :open]

@@ -1,12 +1,14 @@
 // Finds the dates that a listener skipped by traveling.
 //
-// A clock that jumps forward by half a day or more takes a date out of the calendar. Plays only
-// show that it jumped somewhere between two of them, so the listener gets the benefit of the doubt.
+// A clock that jumps forward by 9 hours or more takes a date out of the calendar. Plays only show
+// that it jumped somewhere between two of them, so the listener gets the benefit of the doubt.
 import time { DayNumber, Offset }
 import ./clock { ClockTime, Instant }
 import ./plays { Span }
 
-const min_jump_minutes = 12 * 60
+// This covers London to Sydney all year. Any lower, and a listener in Los Angeles with one device
+// on UTC would look like a traveler all winter.
+const min_jump_minutes = 9 * 60
 
 // The legs of a journey add up to one jump if the plays at its stopovers fit within this time.
 // Otherwise a song played between two flights would split the jump, and take its date away.
@@ -15,7 +17,7 @@ const max_stopover_seconds = 24 * 60 * 60
 // The last date seen on an old clock, and the first one seen on a new clock.
 pub data Passage { left: DayNumber, arrived: DayNumber }
 
-// `jump` is the fewest legs that add up to half a day. `journey` takes in the legs around them too,
+// `jump` is the fewest legs that add up to 9 hours. `journey` takes in the legs around them too,
 // since the date may have been lost on any of those.
 pub data Crossing { jump: Passage, journey: Passage }
   where journey.left <= jump.left and jump.arrived <= journey.arrived

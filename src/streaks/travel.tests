@@ -15,26 +15,39 @@ test "flying west over the date line is a crossing" {
   expect crossings([los_angeles], at("2027-01-06T08:30:00+11:00")) == [trip]
 }
 
-test "a crossing is a jump forward of 12 hours or more" {
+test "a crossing is a jump forward of 9 hours or more" {
   home = [span("2027-01-04T12:00:00-08:00", 900)]
-  expect crossings(home, at("2027-01-06T12:00:00+04:00")).size == 1
-  expect crossings(home, at("2027-01-06T12:00:00+03:59")).is_empty()
+  expect crossings(home, at("2027-01-06T12:00:00+01:00")).size == 1
+  expect crossings(home, at("2027-01-06T12:00:00+00:59")).is_empty()
 
   sydney = [span("2027-01-04T12:00:00+11:00", 900)]
   expect crossings(sydney, at("2027-01-06T12:00:00-08:00")).is_empty()
 }
 
 test "the legs of a journey add up, unless the listener stays over a day on the way" {
-  new_york = span("2027-01-04T20:00:00-05:00", 900)
+  london = span("2027-01-04T20:00:00Z", 900)
   dubai = span("2027-01-05T20:00:00+04:00", 180)
   now = at("2027-01-07T09:00:00+11:00")
-  expect crossings([new_york, dubai], now) == [direct(day("2027-01-04"), day("2027-01-07"))]
+  expect crossings([london, dubai], now) == [direct(day("2027-01-04"), day("2027-01-07"))]
 
-  expect crossings([new_york, dubai, span("2027-01-06T19:59:00+04:00", 60)], now).size == 1
-  expect crossings([new_york, dubai, span("2027-01-06T19:59:00+04:00", 61)], now).is_empty()
+  expect crossings([london, dubai, span("2027-01-06T19:59:00+04:00", 60)], now).size == 1
+  expect crossings([london, dubai, span("2027-01-06T19:59:00+04:00", 61)], now).is_empty()
 }
 
-test "a journey is one crossing, however it goes on" {
+test "legs add up to 9 hours exactly, and afresh after each jump" {
+  honolulu = span("2027-01-04T08:00:00-10:00", 900)
+  new_york = span("2027-01-05T01:00:00-05:00", 180)
+  azores = span("2027-01-05T11:00:00-01:00", 180)
+  dubai = span("2027-01-06T01:00:00+04:00", 180)
+  expect crossings([honolulu, new_york], at("2027-01-05T11:00:00-01:01")).is_empty()
+  expect crossings([honolulu, new_york], at("2027-01-05T11:00:00-01:00")).size == 1
+
+  spans = [honolulu, new_york, azores, dubai]
+  expect crossings(spans, at("2027-01-06T13:00:00+07:59")).size == 1
+  expect crossings(spans, at("2027-01-06T13:00:00+08:00")).size == 2
+}
+
+test "a journey is one crossing, if it goes on for less than another jump" {
   los_angeles = span("2027-01-04T20:00:00-08:00", 900)
   sydney = span("2027-01-06T10:00:00+11:00", 900)
   expect crossings([los_angeles, sydney], at("2027-01-06T18:00:00+13:00")).size == 1
@@ -43,7 +56,7 @@ test "a journey is one crossing, however it goes on" {
 test "a journey takes in the legs after its jump, unless the listener stays over a day" {
   los_angeles = span("2027-01-04T08:00:00-08:00", 900)
   dubai = span("2027-01-05T20:00:00+04:00", 180)
-  now = at("2027-01-08T09:00:00+13:00")
+  now = at("2027-01-08T09:00:00+11:00")
   trip = direct(day("2027-01-04"), day("2027-01-05"))
   expect crossings([los_angeles, dubai, span("2027-01-06T19:59:00+04:00", 60)], now)
     == [Crossing { ..trip, journey: Passage { ..trip.jump, arrived: day("2027-01-08") } }]
