@@ -60,7 +60,8 @@ jump of 8 hours, excuses none.
 
 These hold of `report` and `upload` themselves, for any rules, plays and time. The claims are in
 [streaks.stet](src/streaks/streaks.stet) and [promises.stet](src/streaks/promises.stet), and their
-terms in terms.stet, heard.stet and plays.stet. Neither call panics, short of running out of memory.
+terms in terms.stet, heard.stet, plays.stet and travel.stet. Neither call panics, short of running
+out of memory.
 
 **Seconds and dates**
 - A date's total is the number of seconds before `now` in which something was playing, and which the
@@ -79,6 +80,9 @@ terms in terms.stet, heard.stet and plays.stet. Neither call panics, short of ru
 - If the listener's clock jumps forward by 9 hours or more between one play and the next, or
   between their last play and now, the first date in between is earned or skipped. So that holds for
   someone who has landed and played nothing yet. A skipped date costs neither the streak nor a token.
+- No more dates are skipped than jumps are found. There's at most one jump for each 9 hours that the
+  clock went forward in all, with no single change counting for more than 9. Which smaller changes
+  add up to a jump is only tested.
 - No date is skipped unless two of the listener's clocks are 9 hours or more apart. Once they are,
   even by one play long ago, which other dates are skipped is only tested. So is a journey with
   plays at its stopovers.
@@ -106,7 +110,7 @@ terms in terms.stet, heard.stet and plays.stet. Neither call panics, short of ru
 - Whole reports and uploads match a slow model, on random histories with trips and wrong clocks.
   Half are on the hour. The rest have offsets such as +05:30 and +12:45, and keep landing a second to
   either side of midnight and of the minimum. Beyond the proofs, that covers journeys with
-  stopovers, jumps with no whole date in between, and that a jump excuses no more than one date.
+  stopovers, and jumps with no whole date in between.
 - With clocks 9 hours or more apart, the outlook comes true, on those histories and on every short
   journey among three clocks. The order of plays, and sending them twice, change nothing in a report.
 - A simulated traveler who listens on every date that they live through never misses one, even as

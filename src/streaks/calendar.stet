@@ -42,6 +42,7 @@ pub fn Calendar.new(spans: [Span], now: ClockTime, minimum: Minimum) -> Calendar
   }
 
   claim result.skipped.is_empty() or travel.has_distant_clocks(spans, now)
+  claim result.skipped.size <= travel.crossings(spans, now).size
 
   // The date at stake is among those that count so far.
   claim result.at_stake <= result.today

@@ -99,6 +99,10 @@ pub fn report(rules: Rules, plays: [Play], now: ClockTime) -> Report {
 
   claim if result.days.any(day => day.status == :skipped) { has_distant_clocks(plays, now) }
 
+  // One jump excuses one date at most. The claims of `crossings` limit how many jumps there are.
+  claim result.days.count(day => day.status == :skipped)
+    <= travel.crossings(timeline.merge(plays, now.instant), now).size
+
   // A skipped date costs nothing.
   claim every i in 1..result.days.size {
     if result.days[i].status == :skipped {
@@ -159,6 +163,7 @@ pub fn report(rules: Rules, plays: [Play], now: ClockTime) -> Report {
   })
 
   proof replay_adds_up(days, marks, standings, rules.tokens)
+  proof skipped_days_are_counted(days, lived.skipped)
 
   standing = standings[dates.size]
   at_stake = standings[lived.at_stake - dates[0]]

@@ -32,6 +32,18 @@ pub spec fn has_distant_clocks(spans: [Span], now: ClockTime) -> Bool {
   }
 }
 
+// Returns the minutes by which the clock went forward after each of the first `count` spans, in
+// all. No change counts for more than 9 hours, so that a large jump is still just one.
+pub spec fn minutes_forward(spans: [Span], now: ClockTime, count: Int) -> Int {
+  if not (0 < count <= spans.size) { return 0 }
+  step = offset_at(spans, now, count) - spans[count - 1].offset
+  minutes_forward(spans, now, count - 1) + step.clamp(0, 540)
+}
+
+spec fn offset_at(spans: [Span], now: ClockTime, i: Int) -> Int {
+  spans.get(i)?.offset else now.offset
+}
+
 pub spec fn was_seen(date: Int, spans: [Span], now: ClockTime) -> Bool {
   date == now.date() or any span in spans { date == span.first_date() or date == span.last_date() }
 }
@@ -54,6 +66,9 @@ pub fn crossings(spans: [Span], now: ClockTime) -> List<Crossing> {
   // Nothing smaller is a crossing, such as summer time or a flight from New York to Paris.
   claim result.is_empty() or has_distant_clocks(spans, now)
 
+  // Each crossing takes 9 hours of its own.
+  claim result.size * 540 <= minutes_forward(spans, now, spans.size)
+
   // A journey runs between dates on which the listener was seen.
   claim every trip in result {
     was_seen(trip.journey.left, spans, now) and was_seen(trip.journey.arrived, spans, now)
@@ -66,6 +81,11 @@ pub fn crossings(spans: [Span], now: ClockTime) -> List<Crossing> {
     invariant every from in departures { was_seen(from.date, spans, now) }
     invariant every from in before_jump { was_seen(from.date, spans, now) }
     invariant before_jump.is_empty() or not found.is_empty()
+    invariant found.size * 540 <= minutes_forward(spans, now, i)
+    invariant every from in departures {
+      found.size * 540 + min(offset_at(spans, now, i) - from.offset, 540)
+        <= minutes_forward(spans, now, i)
+    }
 
     next = if spans.get(i + 1) is some(later) {
       ClockTime { instant: later.start, offset: later.offset }

@@ -42,3 +42,20 @@ proof fn spans_have_the_clocks_of_plays(spans: [Span], plays: [Play], now: Clock
     any play in plays { play.start.offset == span.offset }
   }
 }
+
+proof fn skipped_days_are_counted(days: [Day], skipped: Set<DayNumber>) {
+  require every i in 0..days.size { days[i].date.day_number() == first_date(days) + i }
+  require every day in days {
+    if day.status == :skipped { skipped.has(day.date.day_number()) }
+  }
+
+  claim days.count(day => day.status == :skipped) <= skipped.size
+
+  prove days.all_distinct(day => day.date.day_number())
+
+  pigeonhole(
+    days.filter(day => day.status == :skipped),
+    day => day.date.day_number(),
+    skipped.keys(),
+  )
+}
