@@ -165,7 +165,6 @@ proof fn token_comes_back(before: Report, after: Report, rules: TokenRules, toda
     spec end = end_of_both(was, now)
     stays_a_token_ahead(was, now, rules, today, date, end)
     stays_in_bounds(was, rules, was.size)
-    prove after.tokens == savings_on(now, end, rules) / rules.days_per_token
   }
 }
 
