@@ -1,34 +1,12 @@
 # Notes
 
-## Open questions about the spec
-- **May a late upload ever cost a listener their streak?** It can, in two ways, even if it earns a
-  day. It can show that a date which looked skipped was spent at home, at the destination or on a
-  long stop. Or it can overlap a play on another clock, and take those seconds to another date.
-  Rule 4 is read as being about the day that is earned, with the others as they were. To rule both
-  out, a report would have to depend on the order in which plays arrive, against rule 6, or on a
-  more generous rule for clocks.
-- **Can every device's clock be trusted?** They all are, which cuts both ways. A listener who keeps
-  switching between two clocks 9 hours or more apart looks like a traveler, and two seconds of that
-  a day keep a streak forever. And a traveler whose offline player is still on home time looks as if
-  they stayed at home, so the date that they skipped can end their streak. The alternative is for
-  the service to put the listener's own offset on each play, in place of the device's.
-- **May flying back into an earlier date lower a streak for a while?** It does. Someone who misses
-  Monday, earns Tuesday in Auckland and lands in Honolulu on Monday has Monday open again. Until
-  it's earned or over, Tuesday is left out of both streaks and of the milestones, so a milestone can
-  vanish and come back. The alternative is to count Tuesday at once, and take that back if Monday
-  then ends the streak.
-- **May a returned token go over the limit on tokens held?** It doesn't. A late upload leaves the
-  listener exactly where they'd be if it had come on time, so someone who has filled up again since
-  gains the day but no further token.
-- **Are tokens spent on a gap that turns out too long for them?** Yes. Each missed date takes one as
-  it ends, when nobody knows yet how long the gap will be.
-
 ## Rules that must always hold
 1. Seconds that I play on two devices at once count only once, and no second that I play is lost.
 2. A date that I skipped by a jump of 9 hours or more never breaks my streak or costs me a token,
    even before I've played anything on the new clock.
 3. When a late upload proves that I earned a day, I get back any token spent on that day.
-4. Turning a day into an earned one never leaves me with a shorter streak or fewer tokens.
+4. Turning a day into an earned one, with the others as they were, never leaves me with a shorter
+   streak or fewer tokens.
 5. My streak only breaks on a date that is over, that I missed, and that I had no token for.
 6. It makes no difference in what order my plays arrive, or how many times.
 7. What I'm told about today comes true, if nothing is still playing and my clock doesn't change:
@@ -46,6 +24,8 @@
   Each time that they add up to 9 hours afresh, it's another jump.
 - A late play can show that a date which looked skipped was really spent at home, at the destination
   or on a longer stop. That date then has to be earned like any other.
+- A late upload may take back a skip, or move overlapping seconds to another date, even if that
+  costs a streak. Counting each second once, whatever order the plays arrive in, matters more.
 - Plays don't say just when a clock jumped. The skipped date is the first that wasn't earned among
   the dates between the plays on either side of the jump. If the journey has more legs than it took
   to make 9 hours, its other dates come next: the nearest before the jump, and then the nearest
@@ -55,15 +35,19 @@
   those dates, if there still is one, and it's that date's token that comes back.
 - Tokens are listed as returned date by date. If the same upload shows that another date wasn't
   skipped after all, that date takes a token, so the number held may not go up.
+- A returned token keeps to the limit on tokens held. Someone who has filled up again since gains
+  the day but no further token.
+- Tokens are spent date by date, even on a gap that turns out too long for them.
 - A date that's lived twice is one day, and both visits add to it.
 - If the listener has flown back into an earlier date, that date is open again. A later date that
-  they've already earned counts as soon as every date before it is earned or over.
+  they've already earned waits, with its milestone, until the reopened date is earned or over. So
+  both streaks can drop for a while, and a milestone can vanish and come back.
 - Until a traveler plays something on their new clock, a midnight can move the skip from an earlier
   date of their journey to the date that has just ended. The outlook allows for that, and then goes
   by the streak and the tokens that they had on the earlier date.
 - The time left goes by the offset that the listener has now. So in the hours before summer time
   begins it's an hour too long.
-- A play may have any length, so one that a device never stops earns every date that it covers.
+- Every play's offset and length are trusted.
 - Seconds after `now` don't count yet. A play of no seconds is ignored, and so is its clock.
 - Fractions of a second in a time are dropped.
 - A time has to be at least a day inside the years 0 to 9999, so that it has a date on every clock.

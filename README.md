@@ -50,11 +50,19 @@ reads no clock. [examples/demo.stet](examples/demo.stet) is a whole program that
 
 A streak earns a token for every `days_per_token` earned days. Progress waits while the listener
 holds `max_held`, and is lost if the streak ends. A milestone is reached once, by the first streak
-of its length. [NOTES.md](NOTES.md) has the finer rules, and the open questions.
+of its length. [NOTES.md](NOTES.md) has the finer rules.
 
 Plays can't show who was really in the air, so the limit of 9 hours is one simple rule, and it errs
 both ways. Los Angeles to Paris excuses a date that may have been lived. Paris to Sydney in July, a
 jump of 8 hours, excuses none.
+
+Every play's offset and length are trusted, so the service should do two things first:
+
+- **Put the listener's own offset on each play,** where it knows it, in place of the device's.
+  Otherwise an offline player left on home time can hide a trip, so that the skipped date ends a
+  streak. And switching between two clocks 9 hours or more apart looks like travel, so that two
+  seconds a day can keep a streak forever.
+- **End plays that a device never stopped.** Otherwise such a play earns every date that it covers.
 
 ## What's proved
 
@@ -92,7 +100,7 @@ out of memory.
   a token up to the minimum, it's listed as returned. A date is listed once, and only if it took a
   token and is now earned or skipped.
 - An upload that undoes no skip, and overlaps no play on another clock, takes back no earned date.
-  Which uploads undo a skip is only tested. [NOTES.md](NOTES.md) asks whether any should.
+  Which uploads undo a skip is only tested.
 - If it takes back no earned or skipped date, it never shortens the current or longest streak, or
   leaves fewer tokens. The listener then has more tokens on each returned date than they had. If
   they've fallen short on no date since, they're still a token ahead, or else at `max_held`.

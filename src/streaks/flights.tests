@@ -71,3 +71,22 @@ test "flying from Sydney to London excuses nothing" {
   expect statuses(landed) == [:earned, :earned, :missed, :earned]
   expect landed.current_streak == 1
 }
+
+// These are the limit's errors that README.md gives, one each way.
+test "Los Angeles to Paris excuses a date that may have been lived" {
+  plays = played(["01-04T10:00:00-08:00", "01-06T10:00:00+01:00"])
+  landed = report(rules, plays, at("2027-01-06T12:00:00+01:00"))
+  expect statuses(landed) == [:earned, :skipped, :earned]
+}
+
+test "Paris to Sydney in July excuses none" {
+  plays = played(["07-05T20:00:00+02:00", "07-07T09:00:00+10:00"])
+  landed = report(rules, plays, at("2027-07-07T12:00:00+10:00"))
+  expect statuses(landed) == [:earned, :missed, :earned]
+}
+
+test "a listener in Los Angeles with one device on UTC isn't a traveler" {
+  plays = played(["01-04T10:00:00-08:00", "01-06T18:00:00+00:00"])
+  at_home = report(rules, plays, at("2027-01-06T12:00:00-08:00"))
+  expect statuses(at_home) == [:earned, :missed, :earned]
+}

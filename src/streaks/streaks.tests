@@ -193,8 +193,7 @@ test "a late play that shows a later departure moves the token to the date spent
   expect uploaded.report.tokens == report(rules, known, now).tokens
 }
 
-// These are the two ways in which `upload` can take something back. NOTES.md asks whether it
-// should.
+// These are the two ways in which `upload` can take something back.
 test "a late play that shows that a date was spent at home can end the streak" {
   now = at("2027-01-04T22:00:00+11:00")
   expect report(rules, daily([1, 2]), now).current_streak == 2
@@ -218,4 +217,19 @@ test "a returned token doesn't go over the limit" {
   uploaded = upload(rules, known, daily([7]), at("2027-01-10T20:00:00-08:00"))
   expect uploaded.tokens_returned == [date("2027-01-07")]
   expect (uploaded.report.current_streak, uploaded.report.tokens) == (10, 2)
+}
+
+test "tokens are spent date by date, even on a gap that's too long for them" {
+  reported = report(rules, daily([1, 2, 3, 4, 5, 6, 10]), at("2027-01-10T20:00:00-08:00"))
+  expect statuses(reported)[6..] == [:covered, :covered, :missed, :earned]
+  expect (reported.current_streak, reported.tokens) == (1, 0)
+}
+
+test "a player left on home time is trusted, and hides a skipped date" {
+  now = at("2027-01-04T22:00:00+11:00")
+  in_sydney = report(rules, daily([1, 2]) + [play("2027-01-04T20:00:00+11:00", 600)], now)
+  expect statuses(in_sydney) == [:earned, :earned, :skipped, :earned]
+
+  on_home_time = report(rules, daily([1, 2]) + [play("2027-01-04T01:00:00-08:00", 600)], now)
+  expect statuses(on_home_time) == [:earned, :earned, :missed, :earned]
 }
