@@ -14,6 +14,10 @@
    the time left earns the day.
 8. One jump excuses one date at most.
 9. If no two of my clocks are 9 hours or more apart, none of my dates is skipped.
+10. A change of the rules never alters my status, streak, tokens or milestones on any date before
+    it, unless it changes the minimum during a journey and so moves a skip.
+
+All of these hold across changes of the rules.
 
 ## Other rules
 - A play belongs to the clock that it began on, and is split at that clock's midnight.
@@ -35,8 +39,9 @@
   those dates, if there still is one, and it's that date's token that comes back.
 - Tokens are listed as returned date by date. If the same upload shows that another date wasn't
   skipped after all, that date takes a token, so the number held may not go up.
-- A returned token keeps to the limit on tokens held. Someone who has filled up again since gains
-  the day but no further token.
+- A late upload leaves the listener where they'd be had it come on time. So someone who has filled
+  up again since gains the day but no further token, and a returned token can put them over a limit
+  that has been lowered since.
 - Tokens are spent date by date, even on a gap that turns out too long for them.
 - A date that's lived twice is one day, and both visits add to it.
 - If the listener has flown back into an earlier date, that date is open again. A later date that
@@ -51,3 +56,19 @@
 - Seconds after `now` don't count yet. A play of no seconds is ignored, and so is its clock.
 - Fractions of a second in a time are dropped.
 - A time has to be at least a day inside the years 0 to 9999, so that it has a date on every clock.
+
+## Changes of the rules
+- A change has a date and at least one setting, and no two have the same date. They come in any
+  order. A setting that's given is replaced whole, and one that's left out stays as it was. A
+  setting can't be `null`, just as in the first rules.
+- Each date is judged by the rules in force on that date of the listener's own calendar.
+- Lowering `max_held` takes no token away. Progress waits until the listener is below the limit.
+- Progress carries over. If it already reaches a lowered `days_per_token`, one token comes on the
+  next earned date with room for it, and progress starts again from nothing.
+- A milestone is reached on the first earned date on which it's in force and the streak is at least
+  that long. Each length is reached once, and stays reached if it's withdrawn. They're listed by
+  date, and then by length.
+- A skip is chosen among the dates that fell short of their own minimum. So it may move on a journey
+  with dates on both sides of a change of minimum.
+- The next minimum is the first after today that differs from today's. A change that repeats the
+  minimum gives no warning.
