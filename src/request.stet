@@ -1,6 +1,6 @@
 // The command's input: one JSON document with the service's rules and each listener's plays.
 import json { Json }
-import ./streaks/streaks { ClockTime, Play, Rules, Seconds, Upload }
+import ./streaks/streaks { ClockTime, Length, Minimum, Play, Rules, Seconds, TokenRules, Upload }
 
 pub data Request { rules: Rules, listeners: List<Listener> }
 
@@ -14,10 +14,26 @@ pub data Listener {
 // The device is allowed for the reader's sake. Overlaps are merged whichever devices they're on.
 pub data LoggedPlay { start: ClockTime, seconds: Seconds, device: Text? }
 
-Request is Json
+// A request as it's written, before its rules have been checked.
+data Document { rules: WrittenRules, listeners: List<Listener> }
+
+data WrittenRules {
+  daily_minimum_seconds: Minimum,
+  tokens: TokenRules,
+  milestones: List<Length> = [],
+}
+
+Document is Json
 
 // Unknown names are refused, since a misspelled `late_plays` would otherwise lose someone a streak.
-pub fn parse(source: [u8]) -> Request { json.decode_strict<Request>(source) }
+pub fn parse(source: [u8]) -> Request {
+  Document { rules, listeners } = json.decode_strict<Document>(source)
+  Request { rules: rules.checked(), listeners }
+}
+
+fn WrittenRules.checked(self) -> Rules {
+  Rules { daily_minimum_seconds: @daily_minimum_seconds, tokens: @tokens, milestones: @milestones }
+}
 
 pub fn Listener.upload(self, rules: Rules) -> Upload {
   streaks.upload(rules, as_plays(@plays), as_plays(@late_plays), @now)

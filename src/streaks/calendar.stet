@@ -2,13 +2,12 @@
 import time { DayNumber }
 import ./clock { ClockTime }
 import ./plays { Span }
+import ./rulebook { Minimum }
 import ./tally
 import ./travel
 
 // A date is open if it's neither earned nor skipped, but isn't over yet.
 pub type Mark = earned | skipped | missed | open
-
-pub type Minimum = Int where 1 <= it <= clock.seconds_per_day
 
 pub data Calendar {
   today: DayNumber,

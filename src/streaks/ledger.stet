@@ -2,12 +2,7 @@
 part fairness
 
 import ./calendar { Mark }
-
-pub type Count = Int where it >= 0
-pub type Length = Int where it >= 1
-
-// A streak earns a token for every `days_per_token` earned days, until it holds `max_held`.
-pub data TokenRules { days_per_token: Length, max_held: Count }
+import ./rulebook { Count, TokenRules }
 
 // Where a listener stands after some date. `progress` is the earned days toward the next token.
 pub data Standing { streak: Count = 0, longest: Count = 0, tokens: Count = 0, progress: Count = 0 }

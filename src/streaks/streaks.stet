@@ -7,22 +7,23 @@ import time { Date, DayNumber }
 import ./calendar { Calendar, Mark }
 import ./clock
 import ./heard { seconds_heard }
-import ./ledger { Count, Length, Standing }
+import ./ledger { Standing }
 import ./plays as timeline { Span, is_on_clock, is_played }
+import ./rulebook { Count }
 import ./tally
 import ./travel
 
+pub type Change = rulebook.Change
+pub type Changes = rulebook.Changes
 pub type ClockTime = clock.ClockTime
+pub type InvalidChange = rulebook.InvalidChange
+pub type Length = rulebook.Length
+pub type Minimum = rulebook.Minimum
 pub type Play = timeline.Play
+pub type Rules = rulebook.Rules
 pub type Seconds = timeline.Seconds
 pub type Status = ledger.Status
-pub type TokenRules = ledger.TokenRules
-
-pub data Rules {
-  daily_minimum_seconds: calendar.Minimum,
-  tokens: TokenRules,
-  milestones: List<Length> = [],  // Streak lengths, in any order.
-}
+pub type TokenRules = rulebook.TokenRules
 
 pub data Report {
   current_streak: Count,

@@ -1,0 +1,103 @@
+// The service's rules, and which of them are in force on each date.
+import time { Date }
+import ./clock
+import ./schedule { Schedule }
+
+pub type Count = Int where it >= 0
+pub type Length = Int where it >= 1
+pub type Minimum = Int where 1 <= it <= clock.seconds_per_day
+
+// A streak earns a token for every `days_per_token` earned days, until it holds `max_held`.
+pub data TokenRules { days_per_token: Length, max_held: Count }
+
+// Each setting holds until the first of the changes that replaces it.
+pub data Rules {
+  daily_minimum_seconds: Minimum,
+  tokens: TokenRules,
+  milestones: List<Length> = [],  // Streak lengths, in any order.
+  changes: Changes = Changes.empty(),
+}
+
+// From its date on, each setting that a change gives is replaced whole.
+pub data Change {
+  from: Date,
+  daily_minimum_seconds: Minimum? = none,
+  tokens: TokenRules? = none,
+  milestones: List<Length>? = none,
+}
+
+fn Change.is_empty(self) -> Bool {
+  @daily_minimum_seconds is none and @tokens is none and @milestones is none
+}
+
+pub type InvalidChange = same_date(Date) | no_setting(Date)
+
+pub InvalidChange is Shown {
+  fn text(self) -> LogLine {
+    match self {
+      :same_date(date) => "two changes are from {date}"
+      :no_setting(date) => "the change from {date} has no setting"
+    }
+  }
+}
+
+// Changes that have been checked. Each setting is kept apart, so that finding its value on a date
+// never means going back through the changes that leave it out.
+pub type Changes {
+  minimums: Schedule<Minimum>,
+  tokens: Schedule<TokenRules>,
+  milestones: Schedule<List<Length>>,
+}
+
+pub fn Changes.empty() -> Changes {
+  Changes { minimums: Schedule(), tokens: Schedule(), milestones: Schedule() }
+}
+
+// The changes may be in any order.
+pub fn Changes.new(given: [Change]) -> Changes fails InvalidChange {
+  in_order = given.sorted_by(change => change.from.day_number())
+  var changes = Changes.empty()
+  for at, change in in_order {
+    from = change.from.day_number()
+    if at > 0 and in_order[at - 1].from.day_number() == from { fail :same_date(change.from) }
+    if change.is_empty() { fail :no_setting(change.from) }
+    if change.daily_minimum_seconds is some(seconds) { changes.minimums.push(from, seconds) }
+    if change.tokens is some(tokens) { changes.tokens.push(from, tokens) }
+    if change.milestones is some(lengths) { changes.milestones.push(from, lengths) }
+  }
+
+  changes
+}
+
+pub fn Rules.minimum_on(self, date: Int) -> Minimum {
+  claim result == @minimum_in_force(date)
+
+  @changes.minimums.on(date) else @daily_minimum_seconds
+}
+
+pub fn Rules.tokens_on(self, date: Int) -> TokenRules {
+  claim result == @tokens_in_force(date)
+
+  @changes.tokens.on(date) else @tokens
+}
+
+pub fn Rules.milestones_on(self, date: Int) -> List<Length> {
+  claim result == @milestones_in_force(date)
+
+  @changes.milestones.on(date) else @milestones
+}
+
+pub spec fn Rules.minimum_in_force(self, date: Int) -> Minimum {
+  opaque
+  @changes.minimums.latest(date) else @daily_minimum_seconds
+}
+
+pub spec fn Rules.tokens_in_force(self, date: Int) -> TokenRules {
+  opaque
+  @changes.tokens.latest(date) else @tokens
+}
+
+pub spec fn Rules.milestones_in_force(self, date: Int) -> List<Length> {
+  opaque
+  @changes.milestones.latest(date) else @milestones
+}
