@@ -2,7 +2,7 @@
 import time { DayNumber }
 import ./clock { ClockTime }
 import ./plays { Span }
-import ./rulebook { Minimum }
+import ./rulebook { Rules }
 import ./tally
 import ./travel
 
@@ -11,16 +11,16 @@ pub type Mark = earned | skipped | missed | open
 
 pub data Calendar {
   today: DayNumber,
-  minimum: Minimum,
+  rules: read Rules,
   seconds: Map<DayNumber, Int>,
   skipped: Set<DayNumber>,
   at_stake: DayNumber,  // The date that's missed at midnight, if today is still open then.
 }
 
-pub fn Calendar.new(spans: [Span], now: ClockTime, minimum: Minimum) -> Calendar {
+pub fn Calendar.new(spans: [Span], now: ClockTime, rules: Rules) -> Calendar {
   proved require tally.totals_fit(spans)
 
-  claim result.today == now.date(), result.minimum == minimum
+  claim result.today == now.date(), identical(result.rules, rules)
   claim every date: DayNumber {
     result.seconds_on(date) == spans.sum(span => tally.seconds_on(span, date))
   }
@@ -56,7 +56,12 @@ pub fn Calendar.new(spans: [Span], now: ClockTime, minimum: Minimum) -> Calendar
     if date != now.date() { seen_dates_have_seconds(spans, date) }
   }
 
-  earned = Set.of(seconds.filter_map((date, heard) => if heard >= minimum { date } else { none }))
+  earned = Set.of(seconds.filter_map((date, heard) => if heard >= rules.minimum_on(date) {
+    date
+  } else {
+    none
+  }))
+
   trips = travel.crossings(spans, now)
   skipped = travel.skipped_dates(trips, earned)
   prove every trip in trips {
@@ -72,7 +77,7 @@ pub fn Calendar.new(spans: [Span], now: ClockTime, minimum: Minimum) -> Calendar
   }
 
   at_stake = date_losing_its_skip(spans, now, earned, skipped) else now.date()
-  Calendar { today: now.date(), minimum, seconds, skipped, at_stake }
+  Calendar { today: now.date(), rules, seconds, skipped, at_stake }
 }
 
 // Until a traveler plays something on their new clock, each midnight makes their journey look a
@@ -99,11 +104,13 @@ proof fn seen_dates_have_seconds(spans: [Span], date: Int) {
 pub fn Calendar.seconds_on(self, date: DayNumber) -> Int { @seconds.get(date) else 0 }
 
 pub fn Calendar.mark(self, date: DayNumber) -> Mark {
-  claim (result == :earned) == (@seconds_on(date) >= @minimum)
+  claim (result == :earned) == (@seconds_on(date) >= @rules.minimum_in_force(date))
   claim (result == :missed)
-    == (date < @today and @seconds_on(date) < @minimum and not @skipped.has(date))
+    == (date < @today
+      and @seconds_on(date) < @rules.minimum_in_force(date)
+      and not @skipped.has(date))
 
-  if @seconds_on(date) >= @minimum { return :earned }
+  if @seconds_on(date) >= @rules.minimum_on(date) { return :earned }
   if @skipped.has(date) { return :skipped }
   if date < @today { :missed } else { :open }
 }

@@ -1,7 +1,13 @@
 import ./helpers { at, day, span }
+import ./rulebook { TokenRules }
+
+const ten_minutes = Rules {
+  daily_minimum_seconds: 600,
+  tokens: TokenRules { days_per_token: 7, max_held: 2 },
+}
 
 fn marks(spans: [Span], now: Str) -> List<Mark> {
-  calendar = Calendar(spans, at(now), 600)
+  calendar = Calendar(spans, at(now), ten_minutes)
   calendar.dates().map(date => calendar.mark(date))
 }
 
@@ -12,7 +18,7 @@ test "a date is earned by exactly the minimum, and missed by a second less" {
 }
 
 test "a listener with no plays has only today" {
-  expect Calendar([], at("2027-01-07T12:00:00Z"), 600).dates() == [day("2027-01-07")]
+  expect Calendar([], at("2027-01-07T12:00:00Z"), ten_minutes).dates() == [day("2027-01-07")]
 }
 
 test "the date spent flying to Sydney is skipped, even with a song on the plane" {

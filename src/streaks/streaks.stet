@@ -72,10 +72,10 @@ pub fn report(rules: Rules, plays: [Play], now: ClockTime) -> Report {
     day.seconds == seconds_heard(plays, now.instant, day.date.day_number())
   }
 
-  // A date counts exactly when it has the minimum, and is only held against the listener once it's
-  // over.
+  // A date counts exactly when it has its own minimum, and is only held against the listener once
+  // it's over.
   claim every day in result.days {
-    (day.status == :earned) == (day.seconds >= rules.daily_minimum_seconds)
+    (day.status == :earned) == (day.seconds >= rules.minimum_in_force(day.date.day_number()))
   }
 
   claim every day in result.days {
@@ -123,7 +123,7 @@ pub fn report(rules: Rules, plays: [Play], now: ClockTime) -> Report {
   spec today = result.today
   claim today.date.day_number() == now.date()
   claim today.seconds_needed
-    == max(0, rules.daily_minimum_seconds - seconds_heard(plays, now.instant, now.date()))
+    == max(0, rules.minimum_in_force(now.date()) - seconds_heard(plays, now.instant, now.date()))
   claim now.instant + today.seconds_left + now.offset * 60 == (now.date() + 1) * 86_400
   claim (today.outlook == :no_streak) == (result.current_streak == 0)
   claim if result.current_streak > 0 and not has_distant_clocks(plays, now) {
@@ -141,7 +141,7 @@ pub fn report(rules: Rules, plays: [Play], now: ClockTime) -> Report {
     heard.timeline_adds_up(spans, plays, now.instant, date)
   }
 
-  lived = Calendar(spans, now, rules.daily_minimum_seconds)
+  lived = Calendar(spans, now, rules)
   prove every left: ClockTime, arrived: ClockTime {
     if is_jump(left, arrived, plays, now) and left.date() + 1 < arrived.date() {
       lived.mark(left.date() + 1) is :earned | :skipped
@@ -175,7 +175,7 @@ pub fn report(rules: Rules, plays: [Play], now: ClockTime) -> Report {
     milestones: milestones_reached(rules.milestones, days),
     today: Today {
       date: Date.from_day_number(lived.today),
-      seconds_needed: max(lived.minimum - lived.seconds_on(lived.today), 0),
+      seconds_needed: max(rules.minimum_on(lived.today) - lived.seconds_on(lived.today), 0),
       seconds_left: now.seconds_left(),
       outlook: outlook(lived.mark(lived.today), standing.streak, at_stake),
     },
@@ -200,7 +200,7 @@ pub fn upload(rules: Rules, known: [Play], late: [Play], now: ClockTime) -> Uplo
   claim every day in earlier.days {
     if day.status == :covered
         and seconds_heard(known + late, now.instant, day.date.day_number())
-          >= rules.daily_minimum_seconds {
+          >= rules.minimum_in_force(day.date.day_number()) {
       result.tokens_returned.has(day.date)
     }
   }

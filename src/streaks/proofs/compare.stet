@@ -181,7 +181,8 @@ spec fn is_from_plays(days: [Day], rules: Rules, plays: [Play], now: ClockTime) 
   is_sound(days, rules.tokens, now.date())
     and (every day in days {
       (day.status == :earned)
-        == (seconds_heard(plays, now.instant, day.date.day_number()) >= rules.daily_minimum_seconds)
+        == (seconds_heard(plays, now.instant, day.date.day_number())
+          >= rules.minimum_in_force(day.date.day_number()))
     })
     and every date: DayNumber {
       if seconds_heard(plays, now.instant, date) > 0 {

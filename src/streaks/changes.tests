@@ -1,0 +1,69 @@
+// Rules that change from a date. All dates are in January 2027.
+import time { Date }
+import ./helpers { at, date, play }
+import ./streaks {
+  Change, Changes, ClockTime, Play, Report, Rules, Status, TokenRules, report, upload,
+}
+
+const usual = Rules {
+  daily_minimum_seconds: 600,
+  tokens: TokenRules { days_per_token: 7, max_held: 2 },
+}
+
+fn changed(rules: Rules, changes: [Change]) -> Rules {
+  Rules { ..rules, changes: Changes(changes) }
+}
+
+fn january(day: Int) -> Date { date("2027-01-{day.zero_pad(2)}") }
+
+fn evening(day: Int) -> ClockTime { at("{january(day)}T18:00:00Z") }
+
+fn at_noon(days: [Int], seconds: Int = 600) -> List<Play> {
+  days.map(day => play("{january(day)}T12:00:00Z", seconds))
+}
+
+fn minimum_from(day: Int, seconds: Int) -> Change {
+  Change { from: january(day), daily_minimum_seconds: seconds }
+}
+
+fn statuses(reported: Report) -> List<Status> { reported.days.map(day => day.status) }
+
+test "a streak runs on through a higher minimum, which today needs" {
+  rules = changed(usual, [minimum_from(4, 900)])
+  reported = report(rules, at_noon([1, 2, 3, 5]) + at_noon([4], 900), evening(5))
+  expect statuses(reported) == [:earned, :earned, :earned, :earned, :open]
+  expect reported.current_streak == 4
+  expect (reported.today.seconds_needed, reported.today.outlook) == (300, :streak_ends)
+}
+
+test "each part of a play across the listener's midnight has its own date's minimum" {
+  rules = changed(usual, [minimum_from(4, 900)])
+  plays = [play("2027-01-03T23:50:00-08:00", 1200)]
+  reported = report(rules, plays, at("2027-01-04T12:00:00-08:00"))
+  expect reported.days.map(day => (day.status, day.seconds)) == [(:earned, 600), (:open, 600)]
+  expect reported.today.seconds_needed == 300
+}
+
+test "a late play is judged by the minimum of its own date" {
+  rules = changed(usual, [minimum_from(2, 900), minimum_from(3, 300)])
+  uploaded = upload(rules, at_noon([3]), at_noon([1, 2]), evening(3))
+  expect statuses(uploaded.report) == [:earned, :missed, :earned]
+}
+
+test "a change of minimum during a journey can move its skip" {
+  plays = [
+    play("2027-01-03T18:00:00+00:00", 900),
+    play("2027-01-04T18:00:00+00:00", 300),
+    play("2027-01-05T18:30:00+08:00", 700),
+    play("2027-01-06T09:00:00+11:00", 900),
+  ]
+
+  now = at("2027-01-06T12:00:00+11:00")
+  before = report(usual, plays, now)
+  expect statuses(before) == [:earned, :skipped, :earned, :earned]
+  expect before.current_streak == 3
+
+  after = report(changed(usual, [minimum_from(5, 900)]), plays, now)
+  expect statuses(after) == [:earned, :missed, :skipped, :earned]
+  expect after.current_streak == 1
+}
