@@ -67,3 +67,63 @@ test "a change of minimum during a journey can move its skip" {
   expect statuses(after) == [:earned, :missed, :skipped, :earned]
   expect after.current_streak == 1
 }
+
+fn tokens_from(day: Int, days_per_token: Int, max_held: Int) -> Change {
+  Change { from: january(day), tokens: TokenRules { days_per_token, max_held } }
+}
+
+fn token_a_day(max_held: Int) -> Rules {
+  Rules { ..usual, tokens: TokenRules { days_per_token: 1, max_held } }
+}
+
+fn tokens_by_date(reported: Report) -> List<Int> { reported.days.map(day => day.tokens) }
+
+test "a lower limit takes no token away, and progress waits until the listener is below it" {
+  rules = changed(token_a_day(3), [tokens_from(4, days_per_token: 1, max_held: 1)])
+  reported = report(rules, at_noon([1, 2, 3, 4, 6, 9]), evening(9))
+  expect statuses(reported)[4..] == [:covered, :earned, :covered, :covered, :earned]
+  expect reported.current_streak == 6
+  expect tokens_by_date(reported) == [1, 2, 3, 3, 2, 2, 1, 0, 1]
+}
+
+test "progress that reaches a lower price brings one token, and starts again from nothing" {
+  rules = changed(usual, [tokens_from(6, days_per_token: 2, max_held: 2)])
+  expect tokens_by_date(report(rules, at_noon([1, 2, 3, 4, 5, 6, 7, 8]), evening(8)))
+    == [0, 0, 0, 0, 0, 1, 1, 2]
+}
+
+test "progress carries over to a higher price, and is kept while there's no room" {
+  plays = at_noon([1, 2, 3, 4, 5, 6, 7, 8])
+  dearer = changed(usual, [tokens_from(7, days_per_token: 8, max_held: 2)])
+  expect tokens_by_date(report(dearer, plays, evening(8))) == [0, 0, 0, 0, 0, 0, 0, 1]
+
+  paused = changed(usual, [
+    tokens_from(4, days_per_token: 3, max_held: 0),
+    tokens_from(6, days_per_token: 3, max_held: 2),
+  ])
+  expect tokens_by_date(report(paused, plays, evening(8))) == [0, 0, 0, 0, 0, 1, 1, 1]
+}
+
+test "a returned token can put the listener over a limit that was lowered since" {
+  stricter = Change { ..tokens_from(4, days_per_token: 1, max_held: 1), daily_minimum_seconds: 900 }
+  rules = changed(token_a_day(2), [stricter])
+  known = at_noon([1, 2]) + at_noon([4], 900)
+  before = report(rules, known, evening(4))
+  expect statuses(before) == [:earned, :earned, :covered, :earned]
+  expect (before.current_streak, before.tokens) == (3, 1)
+
+  uploaded = upload(rules, known, at_noon([3]), evening(4))
+  expect statuses(uploaded.report) == [:earned, :earned, :earned, :earned]
+  expect uploaded.tokens_returned == [january(3)]
+  expect (uploaded.report.current_streak, uploaded.report.tokens) == (4, 2)
+}
+
+test "someone who filled up again before the limit was raised gains the day but no token" {
+  rules = changed(token_a_day(1), [tokens_from(4, days_per_token: 1, max_held: 5)])
+  known = at_noon([1, 3, 4])
+  expect tokens_by_date(report(rules, known, evening(4))) == [1, 0, 1, 2]
+
+  uploaded = upload(rules, known, at_noon([2]), evening(4))
+  expect uploaded.tokens_returned == [january(2)]
+  expect tokens_by_date(uploaded.report) == [1, 1, 1, 2]
+}

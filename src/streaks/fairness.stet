@@ -7,39 +7,49 @@ part of ledger
 pub proof fn earning_more_never_hurts(
   before: [Mark],
   after: [Mark],
-  rules: TokenRules,
+  first: DayNumber,
+  rules: Rules,
   until: Int,
 ) {
   require after.size == before.size, 0 <= until <= before.size
   require every i in 0..before.size { is_as_good(after[i], before[i]) }
 
-  claim is_as_well_off(replay(after, rules)[until], replay(before, rules)[until])
+  claim is_as_well_off(replay(after, first, rules)[until], replay(before, first, rules)[until])
 
-  stays_ahead(before, after, rules, replay(before, rules), replay(after, rules), until)
+  stays_ahead(
+    before,
+    after,
+    first,
+    rules,
+    replay(before, first, rules),
+    replay(after, first, rules),
+    until,
+  )
 }
 
 // When a date that took a token turns out to be earned, the listener has that token again. Until
-// they next miss a date they stay a token ahead, or else are full.
+// they next miss a date they stay a token ahead, or else have been full since.
 pub proof fn token_is_returned(
   before: [Mark],
   after: [Mark],
-  rules: TokenRules,
+  first: DayNumber,
+  rules: Rules,
   date: Int,
   until: Int,
 ) {
   require 0 <= date < until <= before.size
-  require replay(before, rules)[date].status_of(before[date]) == :covered
+  require replay(before, first, rules)[date].status_of(before[date]) == :covered
   require after == before.with_item_at(date, :earned)
   require every i in date + 1..until { before[i] != :missed }
 
-  claim replay(after, rules)[date + 1].tokens > replay(before, rules)[date + 1].tokens
-  claim replay(after, rules)[until].tokens
-    >= min(replay(before, rules)[until].tokens + 1, rules.max_held)
+  claim replay(after, first, rules)[date + 1].tokens > replay(before, first, rules)[date + 1].tokens
+  claim replay(after, first, rules)[until].tokens > replay(before, first, rules)[until].tokens
+    or rules.is_full_between(first + date, first + until, replay(after, first, rules)[until].tokens)
 
-  spec was = replay(before, rules)
-  spec now = replay(after, rules)
-  stays_ahead(before, after, rules, was, now, date)
-  keeps_the_token(before, after, rules, was, now, date, until)
+  spec was = replay(before, first, rules)
+  spec now = replay(after, first, rules)
+  stays_ahead(before, after, first, rules, was, now, date)
+  keeps_the_token(before, after, first, rules, was, now, date, until)
 }
 
 pub spec fn is_as_good(mark: Mark, other: Mark) -> Bool {
@@ -52,67 +62,50 @@ pub spec fn is_as_well_off(standing: Standing, other: Standing) -> Bool {
     and standing.tokens >= other.tokens
 }
 
-// Whether `standing` has `extra` more tokens than `other` and as much progress, or better, or is
-// full.
-spec fn leads_by(standing: Standing, other: Standing, extra: Int, rules: TokenRules) -> Bool {
-  standing.tokens == rules.max_held
-    or standing.tokens > other.tokens + extra
+// Whether `standing` has `extra` more tokens than `other` and as much progress, or more tokens yet.
+spec fn leads_by(standing: Standing, other: Standing, extra: Int) -> Bool {
+  standing.tokens > other.tokens + extra
     or (standing.tokens == other.tokens + extra and standing.progress >= other.progress)
-}
-
-spec fn is_sound(standing: Standing, rules: TokenRules) -> Bool {
-  standing.tokens <= rules.max_held
-    and standing.progress < rules.days_per_token
-    and (standing.tokens < rules.max_held or standing.progress == 0)
-}
-
-proof fn stays_sound(marks: [Mark], rules: TokenRules, standings: [Standing], i: Int) {
-  require is_replay(marks, rules, standings), 0 <= i <= marks.size
-
-  claim is_sound(standings[i], rules)
-
-  if i > 0 { stays_sound(marks, rules, standings, i - 1) }
 }
 
 proof fn stays_ahead(
   before: [Mark],
   after: [Mark],
-  rules: TokenRules,
+  first: DayNumber,
+  rules: Rules,
   was: [Standing],
   now: [Standing],
   i: Int,
 ) {
-  require is_replay(before, rules, was), is_replay(after, rules, now)
+  require is_replay(before, first, rules, was), is_replay(after, first, rules, now)
   require after.size == before.size, 0 <= i <= before.size
   require every j in 0..before.size { is_as_good(after[j], before[j]) }
 
-  claim is_as_well_off(now[i], was[i]) and leads_by(now[i], was[i], 0, rules)
+  claim is_as_well_off(now[i], was[i]) and leads_by(now[i], was[i], 0)
 
-  if i > 0 {
-    stays_ahead(before, after, rules, was, now, i - 1)
-    stays_sound(before, rules, was, i - 1)
-  }
+  if i > 0 { stays_ahead(before, after, first, rules, was, now, i - 1) }
 }
 
 proof fn keeps_the_token(
   before: [Mark],
   after: [Mark],
-  rules: TokenRules,
+  first: DayNumber,
+  rules: Rules,
   was: [Standing],
   now: [Standing],
   date: Int,
   i: Int,
 ) {
-  require is_replay(before, rules, was), is_replay(after, rules, now)
+  require is_replay(before, first, rules, was), is_replay(after, first, rules, now)
   require 0 <= date < i <= before.size, after == before.with_item_at(date, :earned)
   require before[date] == :missed and was[date].tokens > 0
   require every j in date + 1..i { before[j] != :missed }
 
-  claim leads_by(now[i], was[i], 1, rules)
+  claim leads_by(now[i], was[i], 1) or rules.is_full_between(first + date, first + i, now[i].tokens)
 
   if i == date + 1 {
-    stays_ahead(before, after, rules, was, now, date)
+    stays_ahead(before, after, first, rules, was, now, date)
   } else {
-    keeps_the_token(before, after, rules, was, now, date, i - 1)
+    keeps_the_token(before, after, first, rules, was, now, date, i - 1)
   }
 }

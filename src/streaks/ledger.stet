@@ -1,8 +1,9 @@
 // Counts the streak, and earns and spends tokens, one date at a time.
 part fairness
 
+import time { DayNumber }
 import ./calendar { Mark }
-import ./rulebook { Count, TokenRules }
+import ./rulebook { Count, Rules, TokenRules }
 
 // Where a listener stands after some date. `progress` is the earned days toward the next token.
 pub data Standing { streak: Count = 0, longest: Count = 0, tokens: Count = 0, progress: Count = 0 }
@@ -47,14 +48,21 @@ fn Standing.after_earning(self, rules: TokenRules) -> Standing {
   Standing { ..longer, tokens: @tokens + 1, progress: 0 }
 }
 
-// Returns the standing before each date, and then the one after the last. Nothing is carried over
-// from an earlier replay, which is how a late upload gets its token back.
-pub fn replay(marks: [Mark], rules: TokenRules) -> List<Standing> {
-  claim is_replay(marks, rules, result)
-  claim every standing in result { standing.tokens <= rules.max_held }
+// Returns the standing before each date from `first` on, and then the one after the last. Nothing
+// is carried over from an earlier replay, which is how a late upload gets its token back.
+pub fn replay(marks: [Mark], first: DayNumber, rules: Rules) -> List<Standing> {
+  claim is_replay(marks, first, rules, result)
+
+  // No date brings a token that goes over its own limit.
+  claim every i in 0..marks.size {
+    result[i + 1].tokens <= max(result[i].tokens, rules.tokens_in_force(first + i).max_held)
+  }
 
   var standings: List<Standing> = [Standing {}]
-  for i, mark in marks { standings.push(standings[i].after(mark, rules)) }
+  for i, mark in marks {
+    standings.push(standings[i].after(mark, rules.tokens_on(first + i)))
+  }
+
   standings
 }
 
@@ -76,8 +84,13 @@ pub spec fn is_step(before: Standing, mark: Mark, rules: TokenRules, after: Stan
     and after.longest == if mark == :earned { max(before.longest, streak) } else { before.longest }
 }
 
-pub spec fn is_replay(marks: [Mark], rules: TokenRules, standings: [Standing]) -> Bool {
-  standings.size == marks.size + 1
-    and standings[0] == Standing {}
-    and every i in 0..marks.size { is_step(standings[i], marks[i], rules, standings[i + 1]) }
+pub spec fn is_replay(
+  marks: [Mark],
+  first: DayNumber,
+  rules: Rules,
+  standings: [Standing],
+) -> Bool {
+  standings.size == marks.size + 1 and standings[0] == Standing {} and every i in 0..marks.size {
+    is_step(standings[i], marks[i], rules.tokens_in_force(first + i), standings[i + 1])
+  }
 }

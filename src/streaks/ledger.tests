@@ -9,7 +9,7 @@ fn standing_after(dates: Str, token_rules: TokenRules = rules) -> Standing {
     else => Mark.open
   })
 
-  replay(marks, token_rules)[marks.size]
+  replay(marks, 0, Rules { daily_minimum_seconds: 600, tokens: token_rules })[marks.size]
 }
 
 test "every third earned day brings a token" {

@@ -31,8 +31,8 @@ pub proof fn order_and_repeats_change_nothing(
     prove not has_distant_clocks(resent, now)
     more_seconds_keep_earnings(rules, plays, resent, now, one.days, other.days)
     more_seconds_keep_earnings(rules, resent, plays, now, other.days, one.days)
-    never_hurts(one, other, rules.tokens, now.date())
-    never_hurts(other, one, rules.tokens, now.date())
+    never_hurts(one, other, rules, now.date())
+    never_hurts(other, one, rules, now.date())
   }
 }
 
@@ -84,5 +84,5 @@ pub proof fn outlook_comes_true(rules: Rules, plays: [Play], now: ClockTime, mid
   }
 
   midnight_keeps_earnings(rules, plays, now, midnight, before.days, after.days)
-  midnight_settles_today(before, after, rules.tokens, today)
+  midnight_settles_today(before, after, rules, today)
 }

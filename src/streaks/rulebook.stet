@@ -101,3 +101,8 @@ pub spec fn Rules.milestones_in_force(self, date: Int) -> List<Length> {
   opaque
   @changes.milestones.latest(date) else @milestones
 }
+
+// Whether this many tokens reach the limit of some date between these two, and not on either.
+pub spec fn Rules.is_full_between(self, after: Int, before: Int, tokens: Int) -> Bool {
+  any date in after + 1..before { tokens >= @tokens_in_force(date).max_held }
+}

@@ -113,7 +113,7 @@ pub fn report(rules: Rules, plays: [Play], now: ClockTime) -> Report {
   }
 
   // The streaks and the tokens are what those days add up to.
-  claim adds_up(result.days, rules.tokens)
+  claim adds_up(result.days, rules)
   claim result.current_streak == result.days.last()?.streak
   claim result.tokens == result.days.last()?.tokens
   claim result.longest_streak == result.days.map(day => day.streak).max()
@@ -154,7 +154,7 @@ pub fn report(rules: Rules, plays: [Play], now: ClockTime) -> Report {
 
   dates = lived.dates()
   marks = dates.map(date => lived.mark(date))
-  standings = ledger.replay(marks, rules.tokens)
+  standings = ledger.replay(marks, dates[0], rules)
   days = List.filled_by(dates.size, i => Day {
     date: Date.from_day_number(dates[i]),
     seconds: lived.seconds_on(dates[i]),
@@ -163,7 +163,7 @@ pub fn report(rules: Rules, plays: [Play], now: ClockTime) -> Report {
     tokens: standings[i + 1].tokens,
   })
 
-  proof replay_adds_up(days, marks, standings, rules.tokens)
+  proof replay_adds_up(days, marks, standings, rules)
   proof skipped_days_are_counted(days, lived.skipped)
 
   standing = standings[dates.size]
@@ -228,7 +228,8 @@ pub fn upload(rules: Rules, known: [Play], late: [Play], now: ClockTime) -> Uplo
     every date in result.tokens_returned {
       tokens_on(result.report.days, date.day_number()) > tokens_on(earlier.days, date.day_number())
         and if never_falls_short_after(earlier.days, date.day_number()) {
-          result.report.tokens >= min(earlier.tokens + 1, rules.tokens.max_held)
+          result.report.tokens > earlier.tokens
+            or has_filled_up(result.report, rules, date.day_number())
         }
     }
   }
@@ -261,14 +262,14 @@ pub fn upload(rules: Rules, known: [Play], late: [Play], now: ClockTime) -> Uplo
   }
 
   proof if keeps_earnings(before.days, after.days) and keeps_skips(before.days, after.days) {
-    never_hurts(before, after, rules.tokens, now.date())
+    never_hurts(before, after, rules, now.date())
     prove every date in tokens_returned {
       tokens_on(after.days, date.day_number()) > tokens_on(before.days, date.day_number())
         and if never_falls_short_after(before.days, date.day_number()) {
-          after.tokens >= min(before.tokens + 1, rules.tokens.max_held)
+          after.tokens > before.tokens or has_filled_up(after, rules, date.day_number())
         }
     } by {
-      token_comes_back(before, after, rules.tokens, now.date(), date.day_number())
+      token_comes_back(before, after, rules, now.date(), date.day_number())
     }
   }
 

@@ -8,7 +8,7 @@ pub spec fn is_run_of_dates(days: [Day], today: Int) -> Bool {
     and every i in 0..days.size { days[i].date.day_number() == first_date(days) + i }
 }
 
-pub spec fn first_date(days: [Day]) -> Int { days.first()?.date.day_number() else 0 }
+pub spec fn first_date(days: [Day]) -> DayNumber { days.first()?.date.day_number() else 0 }
 
 // Returns the earned days among the first `count`, since the last one that was missed.
 pub spec fn streak_after(days: [Day], count: Int) -> Int {
@@ -20,26 +20,38 @@ pub spec fn streak_after(days: [Day], count: Int) -> Int {
   }
 }
 
-// Returns the earned days that the listener has saved after the first `count`. A token is
-// `days_per_token` of them, and they can't save more than `max_held` tokens' worth.
-pub spec fn savings_after(days: [Day], count: Int, rules: TokenRules) -> Int {
-  if not (0 < count <= days.size) { return 0 }
+// The tokens held, and the earned days toward the next.
+pub spec data Savings { tokens: Int, progress: Int }
+
+pub spec fn Savings.after_earning(self, rules: TokenRules) -> Savings {
+  if @tokens >= rules.max_held {
+    self
+  } else if @progress + 1 >= rules.days_per_token {
+    Savings { tokens: @tokens + 1, progress: 0 }
+  } else {
+    Savings { tokens: @tokens, progress: @progress + 1 }
+  }
+}
+
+// Returns what the listener has saved after the first `count` days, each under its own rules.
+pub spec fn savings_after(days: [Day], count: Int, rules: Rules) -> Savings {
+  if not (0 < count <= days.size) { return Savings { tokens: 0, progress: 0 } }
   before = savings_after(days, count - 1, rules)
   match days[count - 1].status {
-    :earned => min(before + 1, rules.max_held * rules.days_per_token)
-    :covered => before - rules.days_per_token
-    :missed => 0
+    :earned => before.after_earning(rules.tokens_in_force(first_date(days) + count - 1))
+    :covered => Savings { tokens: before.tokens - 1, progress: before.progress }
+    :missed => Savings { tokens: 0, progress: 0 }
     :skipped | :open => before
   }
 }
 
 // Whether each day's streak and tokens follow from the statuses so far, and a date that fell short
 // took a token exactly if there was one.
-pub spec fn adds_up(days: [Day], rules: TokenRules) -> Bool {
+pub spec fn adds_up(days: [Day], rules: Rules) -> Bool {
   every i in 0..days.size {
-    had_token = savings_after(days, i, rules) >= rules.days_per_token
+    had_token = savings_after(days, i, rules).tokens > 0
     days[i].streak == streak_after(days, i + 1)
-      and days[i].tokens == savings_after(days, i + 1, rules) / rules.days_per_token
+      and days[i].tokens == savings_after(days, i + 1, rules).tokens
       and (if days[i].status == :covered { had_token })
       and (if days[i].status == :missed { not had_token })
   }
@@ -97,6 +109,11 @@ pub spec fn never_falls_short_after(days: [Day], date: Int) -> Bool {
   every day in days {
     if day.date.day_number() > date { day.status is :earned | :skipped | :open }
   }
+}
+
+// Whether the tokens held now reach the limit of one of the report's dates after this one.
+pub spec fn has_filled_up(report: Report, rules: Rules, date: Int) -> Bool {
+  rules.is_full_between(date, first_date(report.days) + report.days.size, report.tokens)
 }
 
 // Whether the milestones are the lengths that a streak reached, each once, with its first date.

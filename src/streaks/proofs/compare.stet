@@ -2,7 +2,7 @@
 part of streaks
 
 // What `report` claims of its days alone.
-spec fn is_sound(days: [Day], rules: TokenRules, today: Int) -> Bool {
+spec fn is_sound(days: [Day], rules: Rules, today: Int) -> Bool {
   is_run_of_dates(days, today) and adds_up(days, rules) and every i in 0..days.size {
     (if days[i].status is :covered | :missed { first_date(days) + i < today })
       and if days[i].status == :open { first_date(days) + i >= today and i == days.size - 1 }
@@ -16,8 +16,20 @@ spec fn days_until(days: [Day], date: Int) -> Int {
 
 spec fn streak_on(days: [Day], date: Int) -> Int { streak_after(days, days_until(days, date)) }
 
-spec fn savings_on(days: [Day], date: Int, rules: TokenRules) -> Int {
+spec fn savings_on(days: [Day], date: Int, rules: Rules) -> Savings {
   savings_after(days, days_until(days, date), rules)
+}
+
+// Whether these savings have `extra` more tokens than the other and as much progress, or more
+// tokens yet. No amount of progress is worth more than one token, whatever the price becomes.
+spec fn Savings.leads_by(self, other: Savings, extra: Int) -> Bool {
+  @tokens > other.tokens + extra
+    or (@tokens == other.tokens + extra and @progress >= other.progress)
+}
+
+// Only a streak has savings.
+spec fn Savings.fits(self, streak: Int) -> Bool {
+  streak >= 0 and @tokens >= 0 and @progress >= 0 and (streak > 0 or @tokens + @progress == 0)
 }
 
 spec fn worth(status: Status) -> Int {
@@ -28,56 +40,59 @@ spec fn worth(status: Status) -> Int {
   }
 }
 
-proof fn stays_in_bounds(days: [Day], rules: TokenRules, count: Int) {
+proof fn stays_in_bounds(days: [Day], rules: Rules, count: Int) {
   require adds_up(days, rules), 0 <= count <= days.size
 
-  claim streak_after(days, count) >= 0
-  claim 0 <= savings_after(days, count, rules) <= rules.max_held * rules.days_per_token
-  claim if streak_after(days, count) == 0 { savings_after(days, count, rules) == 0 }
+  claim savings_after(days, count, rules).fits(streak_after(days, count))
 
   if count > 0 { stays_in_bounds(days, rules, count - 1) }
 }
 
 // What one date does to the streak and the savings, whether or not it's among the days.
-proof fn one_date(days: [Day], rules: TokenRules, date: Int) {
+proof fn one_date(days: [Day], rules: Rules, date: Int) {
   require adds_up(days, rules)
 
   spec (streak, saved) = (streak_on(days, date - 1), savings_on(days, date - 1, rules))
   spec (next_streak, next_saved) = (streak_on(days, date), savings_on(days, date, rules))
-  spec price = rules.days_per_token
-  claim streak >= 0 and 0 <= saved <= rules.max_held * price and (streak > 0 or saved == 0)
+  claim saved.fits(streak)
   claim match status_on(days, date) {
-    :earned => next_streak == streak + 1 and next_saved == min(saved + 1, rules.max_held * price)
+    :earned =>
+      next_streak == streak + 1 and next_saved == saved.after_earning(rules.tokens_in_force(date))
     :skipped | :open => next_streak == streak and next_saved == saved
-    :covered => saved >= price and next_streak == streak and next_saved == saved - price
-    :missed => saved < price and next_streak == 0 and next_saved == 0
+    :covered => saved.tokens > 0
+      and next_streak == streak
+      and next_saved == Savings { ..saved, tokens: saved.tokens - 1 }
+    :missed => saved.tokens == 0
+      and next_streak == 0
+      and next_saved == Savings { tokens: 0, progress: 0 }
   }
 
   stays_in_bounds(days, rules, days_until(days, date - 1))
 }
 
-proof fn no_worse_off(before: [Day], after: [Day], rules: TokenRules, until: Int) {
+proof fn no_worse_off(before: [Day], after: [Day], rules: Rules, until: Int) {
   require adds_up(before, rules), adds_up(after, rules)
   require every date in min(first_date(before), first_date(after))..until + 1 {
     worth(status_on(after, date)) >= worth(status_on(before, date))
   }
 
   claim streak_on(after, until) >= streak_on(before, until)
-  claim savings_on(after, until, rules) >= savings_on(before, until, rules)
+  claim savings_on(after, until, rules).leads_by(savings_on(before, until, rules), 0)
   decreases max(0, until + 1 - min(first_date(before), first_date(after)))
 
   if until >= min(first_date(before), first_date(after)) {
     no_worse_off(before, after, rules, until - 1)
     one_date(before, rules, until)
+    one_date(after, rules, until)
   }
 }
 
-proof fn loses_nothing(before: [Day], after: [Day], rules: TokenRules, today: Int, until: Int) {
+proof fn loses_nothing(before: [Day], after: [Day], rules: Rules, today: Int, until: Int) {
   require is_sound(before, rules, today), is_sound(after, rules, today)
   require keeps_earnings(before, after), keeps_skips(before, after)
 
   claim streak_on(after, until) >= streak_on(before, until)
-  claim savings_on(after, until, rules) >= savings_on(before, until, rules)
+  claim savings_on(after, until, rules).leads_by(savings_on(before, until, rules), 0)
 
   no_worse_off(before, after, rules, until)
 }
@@ -88,7 +103,7 @@ spec fn has_totals(report: Report) -> Bool {
     and report.longest_streak == report.days.map(day => day.streak).max()
 }
 
-spec fn is_an_improvement(before: Report, after: Report, rules: TokenRules, today: Int) -> Bool {
+spec fn is_an_improvement(before: Report, after: Report, rules: Rules, today: Int) -> Bool {
   is_sound(before.days, rules, today)
     and is_sound(after.days, rules, today)
     and has_totals(before)
@@ -101,7 +116,7 @@ spec fn end_of_both(before: [Day], after: [Day]) -> Int {
   max(first_date(before) + before.size, first_date(after) + after.size)
 }
 
-proof fn never_hurts(before: Report, after: Report, rules: TokenRules, today: Int) {
+proof fn never_hurts(before: Report, after: Report, rules: Rules, today: Int) {
   require is_an_improvement(before, after, rules, today)
 
   claim after.current_streak >= before.current_streak
@@ -114,12 +129,12 @@ proof fn never_hurts(before: Report, after: Report, rules: TokenRules, today: In
   }
 }
 
-// From the date whose token came back, the listener is a token ahead or full, until they fall
-// short.
+// From the date whose token came back, the listener is a token ahead or has been full, until they
+// fall short.
 proof fn stays_a_token_ahead(
   before: [Day],
   after: [Day],
-  rules: TokenRules,
+  rules: Rules,
   today: Int,
   date: Int,
   until: Int,
@@ -129,16 +144,14 @@ proof fn stays_a_token_ahead(
   require status_on(before, date) == :covered, status_on(after, date) is :earned | :skipped
   require date <= until, every later in date + 1..until + 1 { worth(status_on(before, later)) > 0 }
 
-  spec price = rules.days_per_token
-  claim savings_on(after, until, rules)
-    >= min(savings_on(before, until, rules) + price, rules.max_held * price)
-  claim if until == date {
-    savings_on(after, until, rules) >= savings_on(before, until, rules) + price
-  }
+  spec saved = savings_on(after, until, rules)
+  claim saved.leads_by(savings_on(before, until, rules), 1)
+    or rules.is_full_between(date, min(until + 1, first_date(after) + after.size), saved.tokens)
 
   decreases until - date
 
   one_date(before, rules, until)
+  one_date(after, rules, until)
   if until == date {
     loses_nothing(before, after, rules, today, date - 1)
   } else {
@@ -146,21 +159,18 @@ proof fn stays_a_token_ahead(
   }
 }
 
-proof fn token_comes_back(before: Report, after: Report, rules: TokenRules, today: Int, date: Int) {
+proof fn token_comes_back(before: Report, after: Report, rules: Rules, today: Int, date: Int) {
   require is_an_improvement(before, after, rules, today)
   require status_on(before.days, date) == :covered,
     status_on(after.days, date) is :earned | :skipped
 
   claim tokens_on(after.days, date) > tokens_on(before.days, date)
   claim if never_falls_short_after(before.days, date) {
-    after.tokens >= min(before.tokens + 1, rules.max_held)
+    after.tokens > before.tokens or has_filled_up(after, rules, date)
   }
 
   spec (was, now) = (before.days, after.days)
   stays_a_token_ahead(was, now, rules, today, date, date)
-
-  // A lead of a token's price in savings is a whole token, however the division rounds.
-  savings_buy_a_token(savings_on(was, date, rules), savings_on(now, date, rules), rules)
   if never_falls_short_after(was, date) {
     spec end = end_of_both(was, now)
     stays_a_token_ahead(was, now, rules, today, date, end)
@@ -168,17 +178,9 @@ proof fn token_comes_back(before: Report, after: Report, rules: TokenRules, toda
   }
 }
 
-proof fn savings_buy_a_token(less: Int, more: Int, rules: TokenRules) {
-  require less >= 0
-
-  spec price = rules.days_per_token
-  claim if more >= less + price { more / price > less / price }
-  claim if more >= rules.max_held * price { more / price >= rules.max_held }
-}
-
 // What `report` claims of its days and the plays.
 spec fn is_from_plays(days: [Day], rules: Rules, plays: [Play], now: ClockTime) -> Bool {
-  is_sound(days, rules.tokens, now.date())
+  is_sound(days, rules, now.date())
     and (every day in days {
       (day.status == :earned)
         == (seconds_heard(plays, now.instant, day.date.day_number())

@@ -9,8 +9,8 @@ spec fn shows(days: [Day], marks: [Mark], standings: [Standing]) -> Bool {
   }
 }
 
-proof fn replay_adds_up(days: [Day], marks: [Mark], standings: [Standing], rules: TokenRules) {
-  require ledger.is_replay(marks, rules, standings), shows(days, marks, standings)
+proof fn replay_adds_up(days: [Day], marks: [Mark], standings: [Standing], rules: Rules) {
+  require ledger.is_replay(marks, first_date(days), rules, standings), shows(days, marks, standings)
 
   claim adds_up(days, rules)
   claim every day in days { day.streak <= standings[days.size].longest }
@@ -19,8 +19,7 @@ proof fn replay_adds_up(days: [Day], marks: [Mark], standings: [Standing], rules
 
   prove every i in 0..=days.size {
     standings[i].streak == streak_after(days, i)
-      and standings[i].tokens == savings_after(days, i, rules) / rules.days_per_token
-      and (standings[i].tokens > 0) == (savings_after(days, i, rules) >= rules.days_per_token)
+      and standings[i].tokens == savings_after(days, i, rules).tokens
   } by {
     standing_adds_up(days, marks, standings, rules, i)
   }
@@ -28,21 +27,13 @@ proof fn replay_adds_up(days: [Day], marks: [Mark], standings: [Standing], rules
   longest_so_far(days, marks, standings, rules, days.size)
 }
 
-proof fn standing_adds_up(
-  days: [Day],
-  marks: [Mark],
-  standings: [Standing],
-  rules: TokenRules,
-  i: Int,
-) {
-  require ledger.is_replay(marks, rules, standings), shows(days, marks, standings)
+proof fn standing_adds_up(days: [Day], marks: [Mark], standings: [Standing], rules: Rules, i: Int) {
+  require ledger.is_replay(marks, first_date(days), rules, standings), shows(days, marks, standings)
   require 0 <= i <= days.size
 
   claim standings[i].streak == streak_after(days, i)
-  claim savings_after(days, i, rules)
-    == standings[i].tokens * rules.days_per_token + standings[i].progress
-  claim standings[i].progress < rules.days_per_token
-  claim savings_after(days, i, rules) <= rules.max_held * rules.days_per_token
+  claim standings[i].tokens == savings_after(days, i, rules).tokens
+  claim standings[i].progress == savings_after(days, i, rules).progress
 
   if i > 0 { standing_adds_up(days, marks, standings, rules, i - 1) }
 }
@@ -51,10 +42,10 @@ proof fn longest_so_far(
   days: [Day],
   marks: [Mark],
   standings: [Standing],
-  rules: TokenRules,
+  rules: Rules,
   count: Int,
 ) {
-  require ledger.is_replay(marks, rules, standings), shows(days, marks, standings)
+  require ledger.is_replay(marks, first_date(days), rules, standings), shows(days, marks, standings)
   require 0 <= count <= days.size
 
   claim standings[count].streak <= standings[count].longest

@@ -34,7 +34,7 @@ proof fn midnight_keeps_earnings(
   prove if after[after.size - 1].status == :open { status_on(before, last) == :open }
 }
 
-proof fn midnight_settles_today(before: Report, after: Report, rules: TokenRules, today: Int) {
+proof fn midnight_settles_today(before: Report, after: Report, rules: Rules, today: Int) {
   require is_sound(before.days, rules, today), is_sound(after.days, rules, today + 1)
   require has_totals(before), has_totals(after), is_a_night_later(before.days, after.days, today)
 
@@ -67,14 +67,10 @@ proof fn midnight_settles_today(before: Report, after: Report, rules: TokenRules
     no_worse_off(was, now, rules, today - 1)
     no_worse_off(now, was, rules, today - 1)
     streak_lasts(now, rules, today, end)
-    spec saved = savings_on(was, today, rules)
-    prove if before.tokens > 0 {
-      (saved - rules.days_per_token) / rules.days_per_token == before.tokens - 1
-    }
   }
 }
 
-proof fn streak_lasts(days: [Day], rules: TokenRules, from: Int, until: Int) {
+proof fn streak_lasts(days: [Day], rules: Rules, from: Int, until: Int) {
   require adds_up(days, rules), from <= until
   require every date in from + 1..until + 1 { status_on(days, date) != :missed }
 
