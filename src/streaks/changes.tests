@@ -2,7 +2,7 @@
 import time { Date }
 import ./helpers { at, date, play }
 import ./streaks {
-  Change, Changes, ClockTime, Play, Report, Rules, Status, TokenRules, report, upload,
+  Change, Changes, ClockTime, Length, Play, Report, Rules, Status, TokenRules, report, upload,
 }
 
 const usual = Rules {
@@ -126,4 +126,39 @@ test "someone who filled up again before the limit was raised gains the day but 
   uploaded = upload(rules, known, at_noon([2]), evening(4))
   expect uploaded.tokens_returned == [january(2)]
   expect tokens_by_date(uploaded.report) == [1, 1, 1, 2]
+}
+
+fn milestones_from(day: Int, lengths: [Length]) -> Change {
+  Change { from: january(day), milestones: lengths }
+}
+
+// Each milestone's length, and the day of January on which it was reached.
+fn reached(reported: Report) -> List<(Int, Int)> {
+  reported.milestones.map(milestone => (milestone.days, milestone.date.day))
+}
+
+test "someone past a new milestone gets it, and they're listed by date and then by length" {
+  rules = changed(Rules { ..usual, milestones: [2, 6] }, [
+    milestones_from(5, [4, 2, 3]),
+    tokens_from(6, days_per_token: 2, max_held: 2),
+  ])
+  reported = report(rules, at_noon([1, 2, 3, 4, 5, 6, 7, 8]), evening(8))
+  expect reached(reported) == [(2, 2), (3, 5), (4, 5)]
+  expect tokens_by_date(reported) == [0, 0, 0, 0, 0, 1, 1, 2]
+}
+
+test "a new milestone waits for an earned date, and goes by the streak that's running then" {
+  plays = at_noon([1, 2, 3, 5])
+  changes = [milestones_from(4, [2])]
+  expect reached(report(changed(token_a_day(1), changes), plays, evening(5))) == [(2, 5)]
+  expect reached(report(changed(token_a_day(0), changes), plays, evening(5))).is_empty()
+}
+
+test "a milestone that's withdrawn stays reached, and isn't reached again when it's back" {
+  rules = changed(Rules { ..usual, milestones: [1, 3] }, [
+    milestones_from(2, []),
+    milestones_from(5, [3, 1, 3]),
+  ])
+  expect reached(report(rules, at_noon([1, 2, 3, 4]), evening(4))) == [(1, 1)]
+  expect reached(report(rules, at_noon([1, 2, 3, 4, 5]), evening(5))) == [(1, 1), (3, 5)]
 }

@@ -87,6 +87,12 @@ pub fn Rules.milestones_on(self, date: Int) -> List<Length> {
   @changes.milestones.on(date) else @milestones
 }
 
+pub fn Rules.replaces_milestones_on(self, date: Int) -> Bool {
+  claim result or @milestones_in_force(date) == @milestones_in_force(date - 1)
+
+  @changes.milestones.changes_on(date)
+}
+
 pub spec fn Rules.minimum_in_force(self, date: Int) -> Minimum {
   opaque
   @changes.minimums.latest(date) else @daily_minimum_seconds

@@ -35,3 +35,10 @@ pub fn Schedule.on(self, date: Int) -> T? {
 
   @entries.get(@count_until(date) - 1)?.value
 }
+
+// Whether an entry takes effect on this date.
+pub fn Schedule.changes_on(self, date: Int) -> Bool {
+  claim result or identical(@latest(date), @latest(date - 1))
+
+  @entries.get(@count_until(date) - 1)?.from == date
+}

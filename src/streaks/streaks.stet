@@ -117,7 +117,7 @@ pub fn report(rules: Rules, plays: [Play], now: ClockTime) -> Report {
   claim result.current_streak == result.days.last()?.streak
   claim result.tokens == result.days.last()?.tokens
   claim result.longest_streak == result.days.map(day => day.streak).max()
-  claim are_milestones(result.milestones, rules.milestones, result.days)
+  claim are_milestones(result.milestones, rules, result.days)
 
   // Today needs the rest of the minimum, and lasts until the listener's next midnight.
   spec today = result.today
@@ -172,7 +172,7 @@ pub fn report(rules: Rules, plays: [Play], now: ClockTime) -> Report {
     current_streak: standing.streak,
     longest_streak: standing.longest,
     tokens: standing.tokens,
-    milestones: milestones_reached(rules.milestones, days),
+    milestones: milestones_reached(rules, days),
     today: Today {
       date: Date.from_day_number(lived.today),
       seconds_needed: max(rules.minimum_on(lived.today) - lived.seconds_on(lived.today), 0),
@@ -292,18 +292,27 @@ fn dates_refunded(before: [Day], after: [Day]) -> List<Date> {
     .map(day => day.date)
 }
 
-fn milestones_reached(lengths: [Length], days: [Day]) -> List<Milestone> {
-  claim are_milestones(result, lengths, days)
+fn milestones_reached(rules: Rules, days: [Day]) -> List<Milestone> {
+  proved require is_run_of_dates(days, first_date(days))
 
-  var waiting = Set.of(lengths), reached = List<Milestone>()
+  claim are_milestones(result, rules, days)
+
+  // `lengths` are those in force, shortest first, and a streak has reached the first `passed`.
+  var lengths = List<Length>(), passed = 0
+  var reached = List<Milestone>(), seen = Set<Length>()
   for at, day in days {
-    invariant are_milestones(reached, lengths, days[..at])
-    invariant every length: Length {
-      waiting.has(length) == (lengths.has(length) and days[..at].all(past => past.streak != length))
+    date = day.date.day_number()
+    if at == 0 or rules.replaces_milestones_on(date) {
+      lengths = rules.milestones_on(date).sorted()
+      passed = 0
     }
 
-    length = Length.of(day.streak) else continue
-    if waiting.swap_remove(length) { reached.push(Milestone { days: length, date: day.date }) }
+    if day.status != :earned { continue }
+    while passed < lengths.size and lengths[passed] <= day.streak {
+      length = lengths[passed]
+      if seen.add(length) { reached.push(Milestone { days: length, date: day.date }) }
+      passed += 1
+    }
   }
 
   reached

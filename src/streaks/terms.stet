@@ -116,16 +116,31 @@ pub spec fn has_filled_up(report: Report, rules: Rules, date: Int) -> Bool {
   rules.is_full_between(date, first_date(report.days) + report.days.size, report.tokens)
 }
 
-// Whether the milestones are the lengths that a streak reached, each once, with its first date.
-pub spec fn are_milestones(reached: [Milestone], lengths: [Length], days: [Day]) -> Bool {
+// Whether the day was earned with this milestone in force, and a streak at least that long.
+pub spec fn Day.reaches(self, length: Length, rules: Rules) -> Bool {
+  @status == :earned
+    and @streak >= length
+    and rules.milestones_in_force(@date.day_number()).has(length)
+}
+
+// Whether the milestones are the lengths that some day reached, each once, with its first date.
+pub spec fn are_milestones(reached: [Milestone], rules: Rules, days: [Day]) -> Bool {
   reached.all_distinct(milestone => milestone.days)
+    and is_by_date_and_length(reached)
     and (every milestone in reached {
-      lengths.has(milestone.days)
-        and days.first_where(day => day.streak == milestone.days)?.date == milestone.date
+      days.first_where(day => day.reaches(milestone.days, rules))?.date == milestone.date
     })
     and every day in days {
-      if lengths.any(length => length == day.streak) {
-        reached.any(milestone => milestone.days == day.streak)
+      every length: Length {
+        if day.reaches(length, rules) { reached.any(milestone => milestone.days == length) }
       }
     }
+}
+
+pub spec fn is_by_date_and_length(reached: [Milestone]) -> Bool {
+  every i in 1..reached.size {
+    (one, next) = (reached[i - 1], reached[i])
+    one.date.day_number() < next.date.day_number()
+      or (one.date == next.date and one.days < next.days)
+  }
 }
