@@ -2,7 +2,8 @@
 import time { Date }
 import ./helpers { at, date, play }
 import ./streaks {
-  Change, Changes, ClockTime, Length, Play, Report, Rules, Status, TokenRules, report, upload,
+  Change, Changes, ClockTime, Length, NextMinimum, Play, Report, Rules, Status, TokenRules, report,
+  upload,
 }
 
 const usual = Rules {
@@ -161,4 +162,22 @@ test "a milestone that's withdrawn stays reached, and isn't reached again when i
   ])
   expect reached(report(rules, at_noon([1, 2, 3, 4]), evening(4))) == [(1, 1)]
   expect reached(report(rules, at_noon([1, 2, 3, 4, 5]), evening(5))) == [(1, 1), (3, 5)]
+}
+
+test "the next minimum is the first after today that differs from today's" {
+  rules = changed(usual, [
+    minimum_from(20, 300),
+    minimum_from(10, 900),
+    minimum_from(8, 600),
+    tokens_from(6, days_per_token: 3, max_held: 1),
+  ])
+  reported = report(rules, at_noon([1, 2, 3]), evening(3))
+  expect (reported.current_streak, reported.tokens) == (3, 0)
+  expect reported.next_minimum == NextMinimum { from: january(10), seconds: 900 }
+
+  // It's the 10th in UTC, but not yet for this listener.
+  expect report(rules, [], at("2027-01-09T23:59:59-08:00")).next_minimum == reported.next_minimum
+  expect report(rules, [], evening(10)).next_minimum
+    == NextMinimum { from: january(20), seconds: 300 }
+  expect report(rules, [], evening(20)).next_minimum is none
 }

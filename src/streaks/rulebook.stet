@@ -93,6 +93,18 @@ pub fn Rules.replaces_milestones_on(self, date: Int) -> Bool {
   @changes.milestones.changes_on(date)
 }
 
+pub data NextMinimum { from: Date, seconds: Minimum }
+
+// Returns the first date after today on which the minimum will differ from today's.
+pub fn Rules.next_minimum(self, today: Int) -> NextMinimum? {
+  claim @is_next_minimum(result, today)
+
+  current = @minimum_on(today)
+  to_come = @changes.minimums.entries[@changes.minimums.count_until(today)..]
+  next = try to_come.first_where(entry => entry.value != current)
+  NextMinimum { from: Date.from_day_number(next.from), seconds: next.value }
+}
+
 pub spec fn Rules.minimum_in_force(self, date: Int) -> Minimum {
   opaque
   @changes.minimums.latest(date) else @daily_minimum_seconds
@@ -111,4 +123,18 @@ pub spec fn Rules.milestones_in_force(self, date: Int) -> List<Length> {
 // Whether this many tokens reach the limit of some date between these two, and not on either.
 pub spec fn Rules.is_full_between(self, after: Int, before: Int, tokens: Int) -> Bool {
   any date in after + 1..before { tokens >= @tokens_in_force(date).max_held }
+}
+
+// Whether the minimum stays at today's until `next` changes it, or for good if that's none.
+pub spec fn Rules.is_next_minimum(self, next: NextMinimum?, today: Int) -> Bool {
+  current = @minimum_in_force(today)
+  if next is some(change) {
+    from = change.from.day_number()
+    from > today
+      and change.seconds == @minimum_in_force(from)
+      and change.seconds != current
+      and every date in today..from { @minimum_in_force(date) == current }
+  } else {
+    every date: Int { date < today or @minimum_in_force(date) == current }
+  }
 }

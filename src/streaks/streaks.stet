@@ -19,6 +19,7 @@ pub type ClockTime = clock.ClockTime
 pub type InvalidChange = rulebook.InvalidChange
 pub type Length = rulebook.Length
 pub type Minimum = rulebook.Minimum
+pub type NextMinimum = rulebook.NextMinimum
 pub type Play = timeline.Play
 pub type Rules = rulebook.Rules
 pub type Seconds = timeline.Seconds
@@ -31,6 +32,7 @@ pub data Report {
   tokens: Count,
   milestones: List<Milestone>,
   today: Today,
+  next_minimum: NextMinimum? = none,
   days: List<Day>,
 }
 
@@ -134,6 +136,9 @@ pub fn report(rules: Rules, plays: [Play], now: ClockTime) -> Report {
     }
   }
 
+  // The listener is warned of the next change to the minimum.
+  claim rules.is_next_minimum(result.next_minimum, now.date())
+
   spans = timeline.merge(plays, now.instant)
   prove every date: DayNumber {
     spans.sum(span => tally.seconds_on(span, date)) == seconds_heard(plays, now.instant, date)
@@ -179,6 +184,7 @@ pub fn report(rules: Rules, plays: [Play], now: ClockTime) -> Report {
       seconds_left: now.seconds_left(),
       outlook: outlook(lived.mark(lived.today), standing.streak, at_stake),
     },
+    next_minimum: rules.next_minimum(lived.today),
     days,
   }
 }
