@@ -116,7 +116,9 @@ test "a missing file or a wrong option exits with 2" with scenarios {
 
 // Changes one byte of a valid input, or truncates the input there.
 test "damaged input doesn't crash or hang the program" (position: u16, new_byte: u8?) {
-  var input = copy valid.bytes
+  changed =
+    with_changes([`{"from": "2027-01-06", "daily_minimum_seconds": 900, "milestones": [1]}`])
+  var input = copy each(valid, changed).bytes
   index = Int(position) % input.size
   if new_byte is some(byte) { input[index] = byte } else { input.truncate(index) }
   asked = request.parse(input) catch _ { return }
@@ -131,5 +133,79 @@ test "a reader that goes away ends the tool with 141" with scenarios {
     process = start_command("in")
     process.close_output()
     expect process.wait_for_exit(1m) == 141
+  })
+}
+
+fn with_changes(changes: [Str]) -> Text {
+  valid.replace(`"milestones": [2]`, `"milestones": [2], "changes": [` + changes.join(", ") + "]")
+}
+
+test "the next minimum follows today, in text and in JSON" with scenarios {
+  input = with_changes([
+    `{"from": "2027-01-20", "daily_minimum_seconds": 300}`,
+    `{"from": "2027-01-10", "daily_minimum_seconds": 900}`,
+    `{"from": "2027-01-08", "daily_minimum_seconds": 600}`,
+    `{"from": "2027-01-06", "tokens": {"days_per_token": 3, "max_held": 1}, "milestones": []}`,
+  ])
+  text = """
+    Ann
+      streak: 2 days (longest 2)
+      tokens: 1
+      token returned for 2027-01-06
+      today: play 10m more within 2h 30m; missing it spends a token
+      next minimum: 15m from 2027-01-10
+        2027-01-05  earned          10m  streak 1, tokens 1
+        2027-01-06  earned      11m 40s  streak 2, tokens 1
+        2027-01-07  open             0s  streak 2, tokens 1
+    """
+  with_tool(() => {
+    expect run_command("--days", input: input) == CommandResult { stdout: "{text}\n" }
+    expect run_command("--json", input: input).stdout
+      .contains(`"spends_token"},"next_minimum":{"from":"2027-01-10","seconds":900},"days":[`)
+  })
+}
+
+test "an empty list of changes is the same as none" with scenarios {
+  with_tool(() => {
+    expect run_command("--json", input: with_changes([])) == run_command("in --json")
+  })
+}
+
+fn expect_changes_refused(changes: [Str], message: Str) {
+  expect run_command("", input: with_changes(changes))
+    == CommandResult { exit_code: 1, stderr: "streaks: {message}\n" }
+}
+
+test "a change that's refused is named by its date" with scenarios {
+  with_tool(() => {
+    expect_changes_refused(
+      [
+        `{"from": "2027-01-04", "daily_minimum_seconds": 900}`,
+        `{"from": "2027-01-04", "milestones": [3]}`,
+      ],
+      "two changes are from 2027-01-04",
+    )
+    expect_changes_refused([`{"from": "2027-01-04"}`], "the change from 2027-01-04 has no setting")
+    expect_changes_refused(
+      [`{"from": "2027-02-30", "daily_minimum_seconds": 900}`],
+      "a change is from 2027-02-30, which isn't a date",
+    )
+  })
+}
+
+test "a change's settings have the forms and limits of the first rules" with scenarios {
+  with_tool(() => {
+    expect_changes_refused(
+      [`{"from": "2027-01-04", "daily_minimum_seconds": 86401}`],
+      `"rules.changes[0].daily_minimum_seconds": must be 1 to 86400`,
+    )
+    expect_changes_refused(
+      [`{"from": "2027-01-04", "tokens": {"max_held": 1}}`],
+      `"rules.changes[0].tokens.days_per_token": is needed`,
+    )
+    expect_changes_refused(
+      [`{"from": "2027-01-04", "daily_minimum_seconds": 900, "milestones": null}`],
+      `"rules.changes[0].milestones": is null`,
+    )
   })
 }

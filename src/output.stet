@@ -23,6 +23,10 @@ pub fn as_text(name: Str, upload: Upload, lists_days: Bool) -> Text {
   }
 
   text += "  today: {advice(report.today)}\n"
+  if report.next_minimum is some(next) {
+    text += "  next minimum: {duration(next.seconds)} from {next.from}\n"
+  }
+
   if lists_days {
     for day in report.days { text += "    {row(day)}\n" }
   }

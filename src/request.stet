@@ -1,6 +1,9 @@
 // The command's input: one JSON document with the service's rules and each listener's plays.
 import json { Json }
-import ./streaks/streaks { ClockTime, Length, Minimum, Play, Rules, Seconds, TokenRules, Upload }
+import time { Date }
+import ./streaks/streaks {
+  Change, Changes, ClockTime, Length, Minimum, Play, Rules, Seconds, TokenRules, Upload,
+}
 
 pub data Request { rules: Rules, listeners: List<Listener> }
 
@@ -21,9 +24,27 @@ data WrittenRules {
   daily_minimum_seconds: Minimum,
   tokens: TokenRules,
   milestones: List<Length> = [],
+  changes: List<WrittenChange> = [],
 }
 
+// The date is read as text, so that one which doesn't exist can be named.
+data WrittenChange {
+  from: Text,
+  daily_minimum_seconds: Minimum?,
+  tokens: TokenRules?,
+  milestones: List<Length>?,
+}
+
+// A null is refused, since it could mean either to keep a setting or to withdraw it.
+WrittenChange is Json { null_is_none = false }
+
 Document is Json
+
+pub data NoSuchDate { written: Text }
+
+pub NoSuchDate is Shown {
+  fn text(self) -> LogLine { "a change is from {@written}, which isn't a date" }
+}
 
 // Unknown names are refused, since a misspelled `late_plays` would otherwise lose someone a streak.
 pub fn parse(source: [u8]) -> Request {
@@ -32,7 +53,21 @@ pub fn parse(source: [u8]) -> Request {
 }
 
 fn WrittenRules.checked(self) -> Rules {
-  Rules { daily_minimum_seconds: @daily_minimum_seconds, tokens: @tokens, milestones: @milestones }
+  Rules {
+    daily_minimum_seconds: @daily_minimum_seconds,
+    tokens: @tokens,
+    milestones: @milestones,
+    changes: Changes(@changes.map(change => change.checked())),
+  }
+}
+
+fn WrittenChange.checked(self) -> Change {
+  Change {
+    from: Date.read(@from) else fail NoSuchDate { written: @from },
+    daily_minimum_seconds: @daily_minimum_seconds,
+    tokens: @tokens,
+    milestones: @milestones,
+  }
 }
 
 pub fn Listener.upload(self, rules: Rules) -> Upload {
