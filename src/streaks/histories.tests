@@ -1,6 +1,7 @@
 // Makes up listeners for the random tests.
 import random
-import ./streaks { ClockTime, Play, Report, Rules, TokenRules }
+import time { Date }
+import ./streaks { Change, Changes, ClockTime, Play, Report, Rules, TokenRules }
 
 pub const hour = 3600
 pub const day_length = 24 * hour
@@ -10,9 +11,12 @@ pub const zones = [-11, -10, -8, -5, 0, 1, 4, 11, 13, 14]
 // furthest that a clock may be from UTC.
 pub const odd_offsets = [-660, -570, -480, -210, 0, 59, 60, 330, 345, 765, 840, -1439, 1439]
 
-pub data History { rules: Rules, plays: List<Play>, now: ClockTime }
+// The changes are kept apart from the first rules, just as they were given, for the model to read.
+pub data History { rules: Rules, plays: List<Play>, now: ClockTime, changes: List<Change> = [] }
 
-pub fn History.report(self) -> Report { streaks.report(@rules, @plays, @now) }
+pub fn History.changed_rules(self) -> Rules { Rules { ..@rules, changes: Changes(@changes) } }
+
+pub fn History.report(self) -> Report { streaks.report(@changed_rules(), @plays, @now) }
 
 pub type Grain = hours | seconds
 
@@ -22,6 +26,12 @@ pub fn random_history(edit rng: random.Rng, grain: Grain) -> History {
     :hours => history_on_the_hour(edit rng)
     :seconds => history_to_the_second(edit rng)
   }
+}
+
+// Has the test run on a history of each grain, both without changes to its rules and with them.
+pub fn each_history(edit rng: random.Rng) -> History {
+  history = random_history(edit rng, each(Grain.all))
+  each(history, history.with_random_changes(edit rng))
 }
 
 pub fn on_the_hour(hours: Int, zone: Int) -> ClockTime {
@@ -96,11 +106,33 @@ fn history_to_the_second(edit rng: random.Rng) -> History {
 fn near(edit rng: random.Rng, value: Int) -> Int { value + one_of(edit rng, [-1, 0, 0, 1]) }
 
 fn random_rules(edit rng: random.Rng, daily_minimum_seconds: Int) -> Rules {
-  Rules {
-    daily_minimum_seconds,
-    tokens: TokenRules { days_per_token: 1 + rng.below(3), max_held: rng.below(4) },
-    milestones: [7, 1, 3, 3],
+  Rules { daily_minimum_seconds, tokens: random_tokens(edit rng), milestones: [7, 1, 3, 3] }
+}
+
+fn random_tokens(edit rng: random.Rng) -> TokenRules {
+  TokenRules { days_per_token: 1 + rng.below(3), max_held: rng.below(4) }
+}
+
+// Their dates run from before the first play until after today.
+pub fn History.with_random_changes(self, edit rng: random.Rng) -> History {
+  first = @rules.daily_minimum_seconds
+  minimums = [first / 2, first - 1, first, first + 1, first * 2].filter(n => 1 <= n <= day_length)
+  var changes = List<Change>()
+  for date in -8..@now.date() + 5 {
+    if rng.chance(0.75) { continue }
+    settings = 1 + rng.below(7)  // One bit for each setting that's given.
+    var change = Change { from: Date.from_day_number(date) }
+    if (settings & 1) != 0 { change.daily_minimum_seconds = one_of(edit rng, minimums) }
+    if (settings & 2) != 0 { change.tokens = random_tokens(edit rng) }
+    if (settings & 4) != 0 {
+      change.milestones = List.filled_by(rng.below(5), _ => 1 + rng.below(7))
+    }
+
+    changes.push(change)
   }
+
+  rng.shuffle(edit changes)
+  History { ..self, changes }
 }
 
 fn sample(grain: Grain) -> List<History> {
@@ -136,4 +168,23 @@ test "the histories to the second reach each limit, and a second to either side"
   )
 
   expect histories.any(history => (history.report().today.seconds_left + over) % day_length == 0)
+}
+
+test "the random changes leave tokens over a limit, bring milestones late and give warnings" {
+  var rng = random.new(2)
+  histories = sample(each(Grain.all)).map(history => history.with_random_changes(edit rng))
+  expect 3 <= histories.count(history => {
+    rules = history.changed_rules()
+    history.report().days.any(day => day.tokens > rules.tokens_on(day.date.day_number()).max_held)
+  })
+
+  reports = histories.map(history => history.report())
+  expect 10 <= reports.count(report => report.next_minimum is not none)
+  expect 3 <= reports.count(
+    report => report.milestones.any(
+      milestone => report.days.any(
+        day => day.date == milestone.date and day.streak > milestone.days
+      )
+    )
+  )
 }

@@ -3,11 +3,11 @@
 import random
 import time { Date }
 import ./histories {
-  Grain, History, day_length, hour, next_midnight, odd_offsets, on_the_hour, one_of, random_history,
-  zones,
+  Grain, History, day_length, each_history, hour, next_midnight, odd_offsets, on_the_hour, one_of,
+  random_history, zones,
 }
 import ./streaks {
-  ClockTime, Day, Milestone, Play, Report, Rules, Status, Today, TokenRules, Upload,
+  ClockTime, Day, Milestone, NextMinimum, Play, Report, Rules, Status, Today, TokenRules, Upload,
 }
 
 // A stretch of one date in which the listener was seen, and the clock that they were on.
@@ -103,8 +103,49 @@ fn dates_skipped(seen: [Sighting], earned: [Int]) -> List<Int> {
   skipped
 }
 
+fn rules_on(history: History, date: Int) -> Rules {
+  var rules = history.rules
+  for change in history.changes.sorted_by(change => change.from) {
+    if change.from.day_number() > date { break }
+    rules = Rules {
+      daily_minimum_seconds: change.daily_minimum_seconds else rules.daily_minimum_seconds,
+      tokens: change.tokens else rules.tokens,
+      milestones: change.milestones else rules.milestones,
+    }
+  }
+
+  rules
+}
+
+fn minimum_on(history: History, date: Int) -> Int { rules_on(history, date).daily_minimum_seconds }
+
+fn next_minimum(history: History, today: Int) -> NextMinimum? {
+  last = try history.changes.map(change => change.from.day_number()).max()
+  for date in today + 1..=last {
+    seconds = minimum_on(history, date)
+    if seconds != minimum_on(history, today) {
+      return NextMinimum { from: Date.from_day_number(date), seconds }
+    }
+  }
+
+  none
+}
+
+fn milestones(history: History, days: [Day]) -> List<Milestone> {
+  var reached = List<Milestone>()
+  for day in days.filter(day => day.status == :earned) {
+    in_force = rules_on(history, day.date.day_number()).milestones
+    for length in 1..=day.streak {
+      if in_force.has(length) and reached.all(milestone => milestone.days != length) {
+        reached.push(Milestone { days: length, date: day.date })
+      }
+    }
+  }
+
+  reached
+}
+
 fn model(history: History) -> Report {
-  rules = history.rules
   heard = sightings(history)
   now = Sighting {
     start: history.now.instant,
@@ -113,38 +154,37 @@ fn model(history: History) -> Report {
   }
 
   dates = heard.map(sighting => sighting.date())
-  earned = dates.filter(date => seconds_on(heard, date) >= rules.daily_minimum_seconds)
+  earned = dates.filter(date => seconds_on(heard, date) >= minimum_on(history, date))
   skipped = dates_skipped(heard + [now], earned)
 
-  // Tokens are kept here as a purse of earned days, which a missed date pays from.
-  price = rules.tokens.days_per_token
-  var days = List<Day>(), streak = 0, purse = 0
+  var days = List<Day>(), streak = 0, tokens = 0, progress = 0
   ends = (dates + [now.date()]).sorted()
   for date in ends[0]..=ends[ends.size - 1] {
     var status = Status.open
     if earned.has(date) {
       status = :earned
       streak += 1
-      purse = min(purse + 1, price * rules.tokens.max_held)
+      TokenRules { days_per_token, max_held } = rules_on(history, date).tokens
+      if tokens < max_held {
+        progress += 1
+        if progress >= days_per_token {
+          tokens += 1
+          progress = 0
+        }
+      }
     } else if skipped.has(date) {
       status = :skipped
-    } else if date < now.date() and purse >= price {
+    } else if date < now.date() and tokens > 0 {
       status = :covered
-      purse -= price
+      tokens -= 1
     } else if date < now.date() {
       status = :missed
       streak = 0
-      purse = 0
+      progress = 0
     }
 
     seconds = seconds_on(heard, date)
-    days.push(Day {
-      date: Date.from_day_number(date),
-      seconds,
-      status,
-      streak,
-      tokens: purse / price,
-    })
+    days.push(Day { date: Date.from_day_number(date), seconds, status, streak, tokens })
 
     if status == :open { break }
   }
@@ -157,15 +197,11 @@ fn model(history: History) -> Report {
   Report {
     current_streak: streak,
     longest_streak: days.map(day => day.streak).max() else 0,
-    tokens: purse / price,
-    milestones: [1, 3, 7].filter_map(
-      length => days
-        .first_where(day => day.streak == length)
-        .map(day => Milestone { days: length, date: day.date })
-    ),
+    tokens,
+    milestones: milestones(history, days),
     today: Today {
       date: today.date,
-      seconds_needed: max(rules.daily_minimum_seconds - today.seconds, 0),
+      seconds_needed: max(minimum_on(history, now.date()) - today.seconds, 0),
       seconds_left: midnight - now.start,
       outlook: match today.status {
         _ if streak == 0 => :no_streak
@@ -175,19 +211,20 @@ fn model(history: History) -> Report {
         else => :safe
       },
     },
+    next_minimum: next_minimum(history, now.date()),
     days,
   }
 }
 
 test "a report matches the model" (seed: u32) {
   var rng = random.new(seed)
-  history = random_history(edit rng, each(Grain.all))
+  history = each_history(edit rng)
   expect history.report() == model(history)
 }
 
 test "neither the order of plays nor sending them twice makes a difference" (seed: u32) {
   var rng = random.new(seed)
-  history = random_history(edit rng, each(Grain.all))
+  history = each_history(edit rng)
   var resent = history.plays + history.plays.filter(_ => rng.chance(0.5))
   rng.shuffle(edit resent)
   expect History { ..history, plays: resent }.report() == history.report()
@@ -195,19 +232,27 @@ test "neither the order of plays nor sending them twice makes a difference" (see
 
 test "on one clock, a late upload never hurts, and returns each token that it should" (seed: u32) {
   var rng = random.new(seed)
-  History { rules, plays, now } = random_history(edit rng, each(Grain.all))
+  history = each_history(edit rng)
+  (rules, plays, now) = (history.changed_rules(), history.plays, history.now)
   at_home =
     plays.map(play => Play { ..play, start: ClockTime { ..play.start, offset: now.offset } })
   known = at_home[at_home.size / 4..]
   before = streaks.report(rules, known, now)
   uploaded = streaks.upload(rules, known, at_home[..at_home.size / 4], now)
   after = uploaded.report
-  expect after == model(History { rules, plays: at_home, now })
+  expect after == model(History { ..history, plays: at_home })
   expect after.current_streak >= before.current_streak
   expect after.longest_streak >= before.longest_streak
   expect after.tokens >= before.tokens
+  for was in before.milestones {
+    expect after.milestones.any(
+      milestone => milestone.days == was.days and milestone.date <= was.date
+    )
+  }
 
-  won = after.days.filter(day => day.seconds >= rules.daily_minimum_seconds).map(day => day.date)
+  won = after.days
+    .filter(day => day.seconds >= minimum_on(history, day.date.day_number()))
+    .map(day => day.date)
   spent = before.days.filter(day => day.status == :covered).map(day => day.date)
   expect uploaded.tokens_returned == spent.filter(date => won.has(date))
 }
@@ -236,12 +281,12 @@ fn split_off_late(edit rng: random.Rng, plays: [Play]) -> (List<Play>, List<Play
 
 test "on any clocks, a late upload counts as on time, and lists the tokens returned" (seed: u32) {
   var rng = random.new(seed)
-  history = random_history(edit rng, each(Grain.all))
+  history = each_history(edit rng)
   (known, late) = split_off_late(edit rng, history.plays)
   before = model(History { ..history, plays: known })
   after = model(history)
   excused = dates_with(after, [:earned, :skipped])
-  expect streaks.upload(history.rules, known, late, history.now) == Upload {
+  expect streaks.upload(history.changed_rules(), known, late, history.now) == Upload {
     report: after,
     tokens_returned: dates_with(before, [:covered]).filter(date => excused.has(date)),
   }
@@ -251,7 +296,7 @@ test "the late uploads win tokens back from trips, both by earning a date and by
   var rng = random.new(1), won_back = List<Status>()
   grain = each(Grain.all)
   for _ in 0..300 {
-    History { rules, plays, now } = random_history(edit rng, grain)
+    History { rules, plays, now, changes: _ } = random_history(edit rng, grain)
     (known, late) = split_off_late(edit rng, plays)
     if late.all(play => play.start.offset == now.offset) { continue }
     Upload { report, tokens_returned } = streaks.upload(rules, known, late, now)

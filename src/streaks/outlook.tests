@@ -1,7 +1,7 @@
 // Checks what a report says about today against the reports that come after it.
 import random
 import ./helpers { at, play }
-import ./histories { Grain, History, hour, random_history }
+import ./histories { History, each_history, hour }
 import ./streaks { ClockTime, Outlook, Play, Report, Rules, TokenRules }
 
 // Cuts off whatever would still be playing, or hasn't begun.
@@ -53,12 +53,12 @@ fn expect_outlook_to_come_true(history: History) {
 
 test "with no more plays, midnight brings what the outlook said" (seed: u32) {
   var rng = random.new(seed)
-  expect_outlook_to_come_true(random_history(edit rng, each(Grain.all)).stopped())
+  expect_outlook_to_come_true(each_history(edit rng).stopped())
 }
 
 test "playing the seconds needed earns the day, and a second less doesn't" (seed: u32) {
   var rng = random.new(seed)
-  history = random_history(edit rng, each(Grain.all)).stopped()
+  history = each_history(edit rng).stopped()
   before = history.report()
   today = before.today
   if today.seconds_needed == 0 { return }
