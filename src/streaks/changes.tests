@@ -1,10 +1,14 @@
-// Rules that change from a date. All dates are in January 2027.
+// Rules that change from a date. The examples are all in January 2027.
+import random
 import time { Date }
 import ./helpers { at, date, play }
+import ./histories { Grain, History, random_history }
+import ./plays as timeline
 import ./streaks {
   Change, Changes, ClockTime, Length, NextMinimum, Play, Report, Rules, Status, TokenRules, report,
   upload,
 }
+import ./travel
 
 const usual = Rules {
   daily_minimum_seconds: 600,
@@ -180,4 +184,26 @@ test "the next minimum is the first after today that differs from today's" {
   expect report(rules, [], evening(10)).next_minimum
     == NextMinimum { from: january(20), seconds: 300 }
   expect report(rules, [], evening(20)).next_minimum is none
+}
+
+// Whether some journey has a date before this one, and another that isn't.
+fn History.is_traveling_at(self, from: Date) -> Bool {
+  travel.crossings(timeline.merge(@plays, @now.instant), @now).any(trip => {
+    (left, arrived) = (trip.journey.left, trip.journey.arrived)
+    min(left, arrived) < from.day_number() <= max(left, arrived)
+  })
+}
+
+test "a change alters no earlier date, unless it changes the minimum during a journey" (seed: u32) {
+  var rng = random.new(seed)
+  history = random_history(edit rng, each(Grain.all)).with_random_changes(edit rng)
+  after = history.report()
+  for change in history.changes {
+    from = change.from
+    if change.daily_minimum_seconds is not none and history.is_traveling_at(from) { continue }
+    before = History { ..history, changes: history.changes.filter(kept => kept != change) }.report()
+    expect after.days.filter(day => day.date < from) == before.days.filter(day => day.date < from)
+    expect after.milestones.filter(milestone => milestone.date < from)
+      == before.milestones.filter(milestone => milestone.date < from)
+  }
 }
