@@ -1,5 +1,6 @@
 #!/bin/sh
-# Runs the built program, $PROGRAM, on a very heavy listener and on the longest possible history.
+# Runs the built program, $PROGRAM, on a very heavy listener, on the longest possible history, and
+# on rules that change every day.
 set -eu
 
 expect_text() {
@@ -31,3 +32,21 @@ cat > long.json <<END
 END
 "$PROGRAM" --json long.json | head -c 500 > out
 expect_text out '"current_streak":3652423,'
+
+# A change on each of 200,000 dates. The first brings 200,000 milestones, which the others leave be.
+python3 - > changes.json <<'END'
+import datetime, json
+count = 200_000
+dates = [str(datetime.date(2000, 1, 1) + datetime.timedelta(day)) for day in range(count + 1)]
+changes = [{"from": date, "daily_minimum_seconds": 600 + day % 2} for day, date in enumerate(dates)]
+changes[0]["milestones"] = list(range(count, 0, -1))
+tokens = {"days_per_token": 7, "max_held": 2}
+plays = [{"start": "2000-01-01T00:00:00Z", "seconds": count * 86_400}]
+print(json.dumps({
+    "rules": {"daily_minimum_seconds": 600, "tokens": tokens, "changes": changes[::-1]},
+    "listeners": [{"name": "changes", "now": f"{dates[-2]}T12:00:00Z", "plays": plays}],
+}))
+END
+"$PROGRAM" changes.json > out
+expect_text out 'milestone: 200,000 days on 2547-07-31'
+expect_text out 'next minimum: 10m from 2547-08-01'
