@@ -55,9 +55,24 @@ pub fn Changes.empty() -> Changes {
 
 // The changes may be in any order.
 pub fn Changes.new(given: [Change]) -> Changes fails InvalidChange {
+  claim succeeds
+    == (given.all_distinct(change => change.from) and every change in given {
+      change.daily_minimum_seconds is not none
+        or change.tokens is not none
+        or change.milestones is not none
+    })
+
+  claim if succeeds { result.are(given) }
+
   in_order = given.sorted_by(change => change.from.day_number())
   var changes = Changes.empty()
   for at, change in in_order {
+    invariant lists(changes.minimums, in_order[..at], done => done.daily_minimum_seconds)
+    invariant lists(changes.tokens, in_order[..at], done => done.tokens)
+    invariant lists(changes.milestones, in_order[..at], done => done.milestones)
+    invariant in_order[..at].all_distinct(done => done.from)
+    invariant every done in in_order[..at] { not done.is_empty() }
+
     from = change.from.day_number()
     if at > 0 and in_order[at - 1].from.day_number() == from { fail :same_date(change.from) }
     if change.is_empty() { fail :no_setting(change.from) }
@@ -103,6 +118,32 @@ pub fn Rules.next_minimum(self, today: Int) -> NextMinimum? {
   to_come = @changes.minimums.entries[@changes.minimums.count_until(today)..]
   next = try to_come.first_where(entry => entry.value != current)
   NextMinimum { from: Date.from_day_number(next.from), seconds: next.value }
+}
+
+// Whether these hold each setting that was given, with its date, and nothing else.
+pub spec fn Changes.are(self, given: [Change]) -> Bool {
+  lists(@minimums, given, change => change.daily_minimum_seconds)
+    and lists(@tokens, given, change => change.tokens)
+    and lists(@milestones, given, change => change.milestones)
+}
+
+spec fn lists<T: Owned + Copy>(
+  values: Schedule<T>,
+  given: [Change],
+  setting: fn(Change) -> T?,
+) -> Bool {
+  (every entry in values.entries {
+    any change in given {
+      change.from.day_number() == entry.from and identical(setting(change), entry.value)
+    }
+  })
+    and every change in given {
+      if setting(change) is some(value) {
+        any entry in values.entries {
+          entry.from == change.from.day_number() and identical(entry.value, value)
+        }
+      }
+    }
 }
 
 pub spec fn Rules.minimum_in_force(self, date: Int) -> Minimum {

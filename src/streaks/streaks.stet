@@ -307,6 +307,18 @@ fn milestones_reached(rules: Rules, days: [Day]) -> List<Milestone> {
   var lengths = List<Length>(), passed = 0
   var reached = List<Milestone>(), seen = Set<Length>()
   for at, day in days {
+    invariant are_milestones(reached, rules, days[..at])
+    invariant every length: Length {
+      seen.has(length) == reached.any(milestone => milestone.days == length)
+    }
+
+    invariant every milestone in reached { milestone.date.day_number() < first_date(days) + at }
+    invariant 0 <= passed <= lengths.size and lengths.is_sorted()
+    invariant every i in 0..passed { seen.has(lengths[i]) }
+    invariant at == 0 or every length: Length {
+      lengths.has(length) == rules.milestones_in_force(first_date(days) + at - 1).has(length)
+    }
+
     date = day.date.day_number()
     if at == 0 or rules.replaces_milestones_on(date) {
       lengths = rules.milestones_on(date).sorted()
@@ -315,6 +327,19 @@ fn milestones_reached(rules: Rules, days: [Day]) -> List<Milestone> {
 
     if day.status != :earned { continue }
     while passed < lengths.size and lengths[passed] <= day.streak {
+      invariant 0 <= passed <= lengths.size
+      invariant every i in 0..passed { seen.has(lengths[i]) }
+      invariant every length: Length {
+        seen.has(length) == reached.any(milestone => milestone.days == length)
+      }
+
+      invariant are_first_reached(reached, rules, days[..at + 1])
+      invariant has_all_reached(reached, rules, days[..at])
+      invariant every milestone in reached {
+        milestone.date.day_number() < date
+          or (milestone.date == day.date and passed > 0 and milestone.days <= lengths[passed - 1])
+      }
+
       length = lengths[passed]
       if seen.add(length) { reached.push(Milestone { days: length, date: day.date }) }
       passed += 1

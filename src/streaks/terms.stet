@@ -125,16 +125,23 @@ pub spec fn Day.reaches(self, length: Length, rules: Rules) -> Bool {
 
 // Whether the milestones are the lengths that some day reached, each once, with its first date.
 pub spec fn are_milestones(reached: [Milestone], rules: Rules, days: [Day]) -> Bool {
+  are_first_reached(reached, rules, days) and has_all_reached(reached, rules, days)
+}
+
+pub spec fn are_first_reached(reached: [Milestone], rules: Rules, days: [Day]) -> Bool {
   reached.all_distinct(milestone => milestone.days)
     and is_by_date_and_length(reached)
-    and (every milestone in reached {
+    and every milestone in reached {
       days.first_where(day => day.reaches(milestone.days, rules))?.date == milestone.date
-    })
-    and every day in days {
-      every length: Length {
-        if day.reaches(length, rules) { reached.any(milestone => milestone.days == length) }
-      }
     }
+}
+
+pub spec fn has_all_reached(reached: [Milestone], rules: Rules, days: [Day]) -> Bool {
+  every day in days {
+    every length: Length {
+      if day.reaches(length, rules) { reached.any(milestone => milestone.days == length) }
+    }
+  }
 }
 
 pub spec fn is_by_date_and_length(reached: [Milestone]) -> Bool {
