@@ -86,3 +86,45 @@ pub proof fn outlook_comes_true(rules: Rules, plays: [Play], now: ClockTime, mid
   midnight_keeps_earnings(rules, plays, now, midnight, before.days, after.days)
   midnight_settles_today(before, after, rules, today)
 }
+
+// Adding a change alters no earlier date's status, streak, tokens or milestones, unless it moves a
+// skip to or from one of them. Which changes can move a skip is tried in changes.tests.
+pub proof fn a_change_leaves_the_past_alone(
+  rules: Rules,
+  given: [Change],
+  change: Change,
+  changes: Changes,
+  plays: [Play],
+  now: ClockTime,
+) {
+  require rules.changes.are(given), changes.are(given + [change])
+
+  spec changed = Rules { ..rules, changes }
+  spec (before, after) = (report(rules, plays, now), report(changed, plays, now))
+  spec from = change.from.day_number()
+  spec moves_no_skip = skip_alike_before(before.days, after.days, from)
+  claim if moves_no_skip { match_before(before.days, after.days, from) }
+  claim if moves_no_skip {
+    every milestone: Milestone {
+      if milestone.date.day_number() < from {
+        before.milestones.has(milestone) == after.milestones.has(milestone)
+      }
+    }
+  }
+
+  if moves_no_skip {
+    rulebook.change_waits_for_its_date(rules, given, change, changes)
+    past_days_match(rules, changed, plays, now, before.days, after.days, from)
+    prove every milestone in before.milestones {
+      if milestone.date.day_number() < from { after.milestones.has(milestone) }
+    } by {
+      past_milestone_stays(rules, changed, before, after, from, milestone)
+    }
+
+    prove every milestone in after.milestones {
+      if milestone.date.day_number() < from { before.milestones.has(milestone) }
+    } by {
+      past_milestone_stays(changed, rules, after, before, from, milestone)
+    }
+  }
+}

@@ -179,3 +179,36 @@ pub spec fn Rules.is_next_minimum(self, next: NextMinimum?, today: Int) -> Bool 
     every date: Int { date < today or @minimum_in_force(date) == current }
   }
 }
+
+// Whether the two have the same settings in force on every date before this one.
+pub spec fn Rules.agree_before(self, other: Rules, from: Int) -> Bool {
+  every date: Int {
+    if date < from { @agree_on(other, date) }
+  }
+}
+
+spec fn Rules.agree_on(self, other: Rules, date: Int) -> Bool {
+  @minimum_in_force(date) == other.minimum_in_force(date)
+    and @tokens_in_force(date) == other.tokens_in_force(date)
+    and @milestones_in_force(date) == other.milestones_in_force(date)
+}
+
+pub proof fn change_waits_for_its_date(
+  rules: Rules,
+  given: [Change],
+  change: Change,
+  changes: Changes,
+) {
+  require rules.changes.are(given), changes.are(given + [change])
+
+  spec changed = Rules { ..rules, changes }
+  claim rules.agree_before(changed, change.from.day_number())
+
+  prove every date: Int {
+    if date < change.from.day_number() { rules.agree_on(changed, date) }
+  } by {
+    schedule.same_entries_same_value(rules.changes.minimums, changes.minimums, date)
+    schedule.same_entries_same_value(rules.changes.tokens, changes.tokens, date)
+    schedule.same_entries_same_value(rules.changes.milestones, changes.milestones, date)
+  }
+}

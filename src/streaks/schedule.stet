@@ -42,3 +42,19 @@ pub fn Schedule.changes_on(self, date: Int) -> Bool {
 
   @entries.get(@count_until(date) - 1)?.from == date
 }
+
+pub proof fn same_entries_same_value<T: Owned + Copy>(
+  one: Schedule<T>,
+  other: Schedule<T>,
+  date: Int,
+) {
+  require every entry in one.entries {
+    entry.from > date or any twin in other.entries { identical(twin, entry) }
+  }
+
+  require every entry in other.entries {
+    entry.from > date or any twin in one.entries { identical(twin, entry) }
+  }
+
+  claim identical(one.latest(date), other.latest(date))
+}

@@ -1,7 +1,7 @@
 // Daily listening streaks. This module is all that a caller needs, starting with `report`.
 //
 // Nothing is kept between calls and no clock is read: a report depends only on its arguments.
-part promises, terms, proofs/compare, proofs/days, proofs/jumps, proofs/midnight
+part promises, terms, proofs/compare, proofs/days, proofs/jumps, proofs/midnight, proofs/past
 
 import time { Date, DayNumber }
 import ./calendar { Calendar, Mark }
@@ -88,6 +88,12 @@ pub fn report(rules: Rules, plays: [Play], now: ClockTime) -> Report {
     if result.days[i].streak < result.days[i - 1].streak {
       result.days[i].status == :missed and result.days[i - 1].tokens == 0
     }
+  }
+
+  // No change of the rules takes a token away. One is only ever spent, on a date that it covers.
+  claim every i in 1..result.days.size {
+    spent = if result.days[i].status == :covered { 1 } else { 0 }
+    result.days[i].tokens >= result.days[i - 1].tokens - spent
   }
 
   // Someone who leaves on Monday and is 9 hours ahead on Wednesday hasn't missed Tuesday,

@@ -105,6 +105,28 @@ pub spec fn keeps_earnings(before: [Day], after: [Day]) -> Bool {
   }
 }
 
+pub spec fn skip_alike_before(one: [Day], other: [Day], from: Int) -> Bool {
+  every date: Int {
+    if date < from {
+      (status_on(one, date) == :skipped) == (status_on(other, date) == :skipped)
+    }
+  }
+}
+
+// Whether each date before this one has the same status, streak and tokens in both.
+pub spec fn match_before(one: [Day], other: [Day], from: Int) -> Bool {
+  (every date: Int {
+    date >= from or status_on(one, date) == status_on(other, date)
+  })
+    and every day in one {
+      every twin in other {
+        if twin.date == day.date and day.date.day_number() < from {
+          twin.streak == day.streak and twin.tokens == day.tokens
+        }
+      }
+    }
+}
+
 pub spec fn never_falls_short_after(days: [Day], date: Int) -> Bool {
   every day in days {
     if day.date.day_number() > date { day.status is :earned | :skipped | :open }
