@@ -25,10 +25,33 @@ Ann plays on two devices at once, uploads January 3 late, and flies from Los Ang
         2027-01-07  open             4m  streak 5, tokens 2
 
 The command reads a file like [examples/trip.json](examples/trip.json), or standard input. In it,
-`milestones`, `late_plays` and `device` are optional, and every time carries the listener's clock
-offset. `--json` prints a line of JSON for each listener. It exits with 1 for a mistake in the
-input, 2 for a wrong option or a file that can't be read, 3 if output was lost, and 141 if the
-reader of its output went away.
+`milestones`, `changes`, `late_plays` and `device` are optional, and every time carries the
+listener's clock offset. `--json` prints a line of JSON for each listener. It exits with 1 for a
+mistake in the input, 2 for a wrong option or a file that can't be read, 3 if output was lost, and
+141 if the reader of its output went away.
+
+## Change the rules
+
+To raise the minimum to 15 minutes from February, leave the rules as they are and add a change:
+
+    "rules": {
+      "daily_minimum_seconds": 600,
+      "tokens": {"days_per_token": 2, "max_held": 2},
+      "changes": [{"from": "2027-02-01", "daily_minimum_seconds": 900}]
+    }
+
+A change gives one or more of `daily_minimum_seconds`, `tokens` and `milestones`, and replaces each
+whole, from that date of the listener's own calendar. Changes come in any order. Two with one date,
+one with no setting and a date that doesn't exist are refused. Until a new minimum begins, the
+report warns of it, as `next_minimum` in JSON and in text as:
+
+    next minimum: 15m from 2027-02-01
+
+Every report is worked out afresh from the rules and the plays, so:
+
+- **Keep the old changes,** and the first rules. Dropping or editing one rewrites the past.
+- **A backdated change judges those dates afresh,** and can take away streaks, tokens and
+  milestones. Choose a date that no listener's clock has reached yet.
 
 ## Use the library
 
@@ -36,9 +59,12 @@ The library is the folder src/streaks, and callers import its streaks.stet. It k
 reads no clock. [examples/demo.stet](examples/demo.stet) is a whole program that calls it.
 
 - `report(rules, plays, now)` returns the current and longest streaks, the tokens held, the
-  milestones reached, what today still needs and the time left for it, and every date's status.
+  milestones reached, what today still needs and the time left for it, the next minimum, and every
+  date's status.
 - `upload(rules, known, late, now)` returns the report on both lists of plays, and the dates whose
   tokens the late ones won back.
+- `Changes([Change { from, daily_minimum_seconds: 900 }])` makes the `changes` of a `Rules`. It fails
+  with an `InvalidChange` that names the date.
 
 | A date is | When | The streak |
 |-|-|-|
@@ -49,8 +75,9 @@ reads no clock. [examples/demo.stet](examples/demo.stet) is a whole program that
 | `missed` | it fell short, and there was no token | ends |
 
 A streak earns a token for every `days_per_token` earned days. Progress waits while the listener
-holds `max_held`, and is lost if the streak ends. A milestone is reached once, by the first streak
-of its length. [NOTES.md](NOTES.md) has the finer rules.
+holds `max_held` or more, and is lost if the streak ends. A milestone is reached once, on the first
+earned date on which it's in force and the streak is at least that long.
+[NOTES.md](NOTES.md) has the finer rules.
 
 Plays can't show who was really in the air, so the limit of 9 hours is one simple rule, and it errs
 both ways. Los Angeles to Paris excuses a date that may have been lived. Paris to Sydney in July, a
@@ -68,8 +95,8 @@ Every play's offset and length are trusted, so the service should do two things 
 
 These hold of `report` and `upload` themselves, for any rules, plays and time. The claims are in
 [streaks.stet](src/streaks/streaks.stet) and [promises.stet](src/streaks/promises.stet), and their
-terms in terms.stet, heard.stet, plays.stet and travel.stet. Neither call panics, short of running
-out of memory.
+terms in terms.stet, heard.stet, plays.stet, rulebook.stet, schedule.stet and travel.stet. Neither
+call panics, short of running out of memory.
 
 **Seconds and dates**
 - A date's total is the number of seconds before `now` in which something was playing, and which the
@@ -77,12 +104,23 @@ out of memory.
   devices played it. Neither the order of plays nor sending them twice changes a total.
 - The report lists an unbroken run of dates with today in it. No date with listening is left out,
   unless it comes after one that's still open.
-- A date is earned exactly when its total reaches the minimum. It can't take a token or end a streak
-  until it's over.
+- A date is earned exactly when its total reaches the minimum in force on it. It can't take a token
+  or end a streak until it's over.
 
 **Streaks and tokens**
 - The current and longest streaks, the tokens and the milestones are what the listed dates add up
-  to, by the table above. A streak only ends on a missed date with no token left.
+  to, by the table above and each date's rules. A streak only ends on a missed date with no token
+  left.
+
+**Changes of the rules**
+- `Changes` refuses a list exactly if it repeats a date or has a change with no setting. A date's
+  settings are the latest that were given on or before it, or else the first ones.
+- If adding a change leaves the same earlier dates skipped, it alters no earlier date's status,
+  streak, tokens or milestones. Which changes can move a skip is only tested.
+- No change takes a token away. From one date to the next, the tokens held only drop by the one that
+  covers it.
+- The next minimum is on the first date after today whose minimum differs from today's, and is left
+  out only if there's none.
 
 **Travel**
 - If the listener's clock jumps forward by 9 hours or more between one play and the next, or
@@ -103,7 +141,8 @@ out of memory.
   Which uploads undo a skip is only tested.
 - If it takes back no earned or skipped date, it never shortens the current or longest streak, or
   leaves fewer tokens. The listener then has more tokens on each returned date than they had. If
-  they've fallen short on no date since, they're still a token ahead, or else at `max_held`.
+  they've fallen short on no date since, they're still a token ahead, or else hold at least the
+  `max_held` of some date since.
 
 **Today, once every play has ended**
 - The time left runs to the listener's midnight. Playing from now, and stopping by then, earns today
@@ -118,11 +157,14 @@ out of memory.
 - Whole reports and uploads match a slow model, on random histories with trips and wrong clocks.
   Half are on the hour. The rest have offsets such as +05:30 and +12:45, and keep landing a second to
   either side of midnight and of the minimum. Beyond the proofs, that covers journeys with
-  stopovers, and jumps with no whole date in between.
+  stopovers, and jumps with no whole date in between. Each is tried with random changes of the
+  rules, and without.
+- A change moves no earlier skip, unless it sets the minimum and a journey has dates on both sides
+  of it.
 - With clocks 9 hours or more apart, the outlook comes true, on those histories and on every short
   journey among three clocks. The order of plays, and sending them twice, change nothing in a report.
 - A simulated traveler who listens on every date that they live through never misses one, even as
   they land. Listening at one stopover, or at several along the way, never leaves more dates missed
   than silence would.
 - Reading times, and the command's input, output and errors. Its largest inputs are a million plays,
-  and a history of 10,000 years.
+  a history of 10,000 years, and 200,000 changes.
