@@ -56,11 +56,15 @@ pub fn Calendar.new(spans: [Span], now: ClockTime, rules: Rules) -> Calendar {
     if date != now.date() { seen_dates_have_seconds(spans, date) }
   }
 
-  earned = Set.of(seconds.filter_map((date, heard) => if heard >= rules.minimum_on(date) {
-    date
-  } else {
-    none
+  earned = Set.of(seconds.filter_map((date, heard) => {
+    minimum = rules.minimum_on(date)
+    if heard >= minimum { date } else { none }
   }))
+
+  // Skips are chosen by the same minimums that `mark` goes by.
+  prove every date: DayNumber {
+    if earned.has(date) { (seconds.get(date) else 0) >= rules.minimum_in_force(date) }
+  }
 
   trips = travel.crossings(spans, now)
   skipped = travel.skipped_dates(trips, earned)

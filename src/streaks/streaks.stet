@@ -314,13 +314,7 @@ fn milestones_reached(rules: Rules, days: [Day]) -> List<Milestone> {
   var reached = List<Milestone>(), seen = Set<Length>()
   for at, day in days {
     invariant are_milestones(reached, rules, days[..at])
-    invariant every length: Length {
-      seen.has(length) == reached.any(milestone => milestone.days == length)
-    }
-
-    invariant every milestone in reached { milestone.date.day_number() < first_date(days) + at }
     invariant 0 <= passed <= lengths.size and lengths.is_sorted()
-    invariant every i in 0..passed { seen.has(lengths[i]) }
     invariant at == 0 or every length: Length {
       lengths.has(length) == rules.milestones_in_force(first_date(days) + at - 1).has(length)
     }

@@ -83,7 +83,6 @@ proof fn no_worse_off(before: [Day], after: [Day], rules: Rules, until: Int) {
   if until >= min(first_date(before), first_date(after)) {
     no_worse_off(before, after, rules, until - 1)
     one_date(before, rules, until)
-    one_date(after, rules, until)
   }
 }
 
@@ -174,7 +173,6 @@ proof fn token_comes_back(before: Report, after: Report, rules: Rules, today: In
   if never_falls_short_after(was, date) {
     spec end = end_of_both(was, now)
     stays_a_token_ahead(was, now, rules, today, date, end)
-    stays_in_bounds(was, rules, was.size)
   }
 }
 

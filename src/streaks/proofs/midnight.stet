@@ -59,7 +59,7 @@ proof fn midnight_settles_today(before: Report, after: Report, rules: Rules, tod
 
   // Today is the one date on which the two reports can part.
   one_date(was, rules, today)
-  one_date(now, rules, today)
+  one_date(now, rules, today)  // By midnight it's over.
   if status_on(was, today) == :earned {
     no_worse_off(was, now, rules, end)
     streak_lasts(was, rules, today, end)

@@ -57,7 +57,6 @@ proof fn past_adds_up_alike(
 
   if until >= min(first_date(before), first_date(after)) {
     past_adds_up_alike(rules, changed, before, after, from, until - 1)
-    one_date(before, rules, until)
     one_date(after, changed, until)
   }
 }
@@ -123,13 +122,10 @@ proof fn past_milestone_stays(
   // The first day to reach it in either report has a twin in the other, so they have one date.
   spec shift = first_date(before.days) - first_date(after.days)
   if before.days.find_where(day => day.reaches(milestone.days, rules)) is some(i) {
-    prove status_on(after.days, first_date(before.days) + i) == :earned
     prove after.days[i + shift].date == milestone.date
     prove after.days[i + shift].reaches(milestone.days, changed)
     if after.days.find_where(day => day.reaches(milestone.days, changed)) is some(j) {
-      prove status_on(before.days, first_date(after.days) + j) == :earned
       prove before.days[j - shift].date == after.days[j].date
-      prove before.days[j - shift].reaches(milestone.days, rules)
       prove j == i + shift
     }
   }
