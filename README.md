@@ -63,8 +63,8 @@ reads no clock. [examples/demo.stet](examples/demo.stet) is a whole program that
   date's status.
 - `upload(rules, known, late, now)` returns the report on both lists of plays, and the dates whose
   tokens the late ones won back.
-- `Changes([Change { from, daily_minimum_seconds: 900 }])` makes the `changes` of a `Rules`. It fails
-  with an `InvalidChange` that names the date.
+- `Changes([Change { from, daily_minimum_seconds: 900 }])` makes the `changes` of a `Rules`. It
+  fails with an `InvalidChange` that names the date.
 
 | A date is | When | The streak |
 |-|-|-|
@@ -123,9 +123,9 @@ call panics, short of running out of memory.
   out only if there's none.
 
 **Travel**
-- If the listener's clock jumps forward by 9 hours or more between one play and the next, or
-  between their last play and now, the first date in between is earned or skipped. So that holds for
-  someone who has landed and played nothing yet. A skipped date costs neither the streak nor a token.
+- If the listener's clock jumps forward by 9 hours or more between one play and the next, or between
+  their last play and now, the first date in between is earned or skipped. So that holds for someone
+  who has landed and played nothing yet. A skipped date costs neither the streak nor a token.
 - No more dates are skipped than jumps are found. There's at most one jump for each 9 hours that the
   clock went forward in all, with no single change counting for more than 9. Which smaller changes
   add up to a jump is only tested.
@@ -155,14 +155,15 @@ call panics, short of running out of memory.
 ## What's only tested
 
 - Whole reports and uploads match a slow model, on random histories with trips and wrong clocks.
-  Half are on the hour. The rest have offsets such as +05:30 and +12:45, and keep landing a second to
-  either side of midnight and of the minimum. Beyond the proofs, that covers journeys with
+  Half are on the hour. The rest have offsets such as +05:30 and +12:45, and keep landing a second
+  to either side of midnight and of the minimum. Beyond the proofs, that covers journeys with
   stopovers, and jumps with no whole date in between. Each is tried with random changes of the
   rules, and without.
 - A change moves no earlier skip, unless it sets the minimum and a journey has dates on both sides
   of it.
 - With clocks 9 hours or more apart, the outlook comes true, on those histories and on every short
-  journey among three clocks. The order of plays, and sending them twice, change nothing in a report.
+  journey among three clocks. The order of plays, and sending them twice, change nothing in a
+  report.
 - A simulated traveler who listens on every date that they live through never misses one, even as
   they land. Listening at one stopover, or at several along the way, never leaves more dates missed
   than silence would.
