@@ -1,5 +1,12 @@
 # Notes
 
+## Open question
+- **Which device is shown for seconds that two played at once?** The ticket asks for each device's
+  own seconds, and also that they add up to the date's total, which counts a shared second once.
+  Both can't hold for an overlap. For now one device gets the second, as "Devices" says below. So a
+  watch that only played while the phone was already playing isn't listed at all. Should support
+  see such a device too, say with a second figure for its shared seconds?
+
 ## Rules that must always hold
 1. Seconds that I play on two devices at once count only once, and no second that I play is lost.
 2. A date that I skipped by a jump of 9 hours or more never breaks my streak or costs me a token,
@@ -16,6 +23,8 @@
 9. If no two of my clocks are 9 hours or more apart, none of my dates is skipped.
 10. A change of the rules never alters my status, streak, tokens or milestones on any date before
     it, unless it changes the minimum during a journey and so moves a skip.
+11. The seconds shown for my devices on a date add up to that date's total.
+12. I'm never shown a device on a date on which it played nothing.
 
 All of these hold across changes of the rules.
 
@@ -56,6 +65,16 @@ All of these hold across changes of the rules.
 - Seconds after `now` don't count yet. A play of no seconds is ignored, and so is its clock.
 - Fractions of a second in a time are dropped.
 - A time has to be at least a day inside the years 0 to 9999, so that it has a date on every clock.
+
+## Devices
+- Names are compared exactly. A play with no name, or an empty one, goes under `unknown`, together
+  with any device that's really called that.
+- A second that several plays share goes to the device of the one that began first, or else of the
+  one further west, just as it goes to that play's date. If that's a tie too, it goes to the name
+  that's first in byte order, where a play with no name counts as `unknown`.
+- So a late play can take seconds from another device, or take its place in the list.
+- A date lists each device that got any seconds once: the most seconds first, and then by name in
+  byte order.
 
 ## Changes of the rules
 - A change has a date and at least one setting, and no two have the same date. They come in any
