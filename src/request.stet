@@ -2,20 +2,12 @@
 import json { Json }
 import time { Date }
 import ./streaks/streaks {
-  Change, Changes, ClockTime, Length, Minimum, Play, Rules, Seconds, TokenRules, Upload,
+  Change, Changes, ClockTime, Length, Minimum, Play, Rules, TokenRules, Upload,
 }
 
 pub data Request { rules: Rules, listeners: List<Listener> }
 
-pub data Listener {
-  name: Text,
-  now: ClockTime,
-  plays: List<LoggedPlay>,
-  late_plays: List<LoggedPlay> = [],
-}
-
-// The device is allowed for the reader's sake. Overlaps are merged whichever devices they're on.
-pub data LoggedPlay { start: ClockTime, seconds: Seconds, device: Text? }
+pub data Listener { name: Text, now: ClockTime, plays: List<Play>, late_plays: List<Play> = [] }
 
 // A request as it's written, before its rules have been checked.
 data Document { rules: WrittenRules, listeners: List<Listener> }
@@ -71,9 +63,5 @@ fn WrittenChange.checked(self) -> Change {
 }
 
 pub fn Listener.upload(self, rules: Rules) -> Upload {
-  streaks.upload(rules, as_plays(@plays), as_plays(@late_plays), @now)
-}
-
-fn as_plays(logged: [LoggedPlay]) -> List<Play> {
-  logged.map(play => Play { start: play.start, seconds: play.seconds })
+  streaks.upload(rules, @plays, @late_plays, @now)
 }

@@ -9,9 +9,9 @@ pub fn date(text: Str) -> time.Date { time.Date.read(text) else panic("that's a 
 
 pub fn day(text: Str) -> time.DayNumber { date(text).day_number() }
 
-pub fn span(start: Str, seconds: Int) -> Span {
+pub fn span(start: Str, seconds: Int, device: Str = "unknown") -> Span {
   began = at(start)
-  Span { start: began.instant, end: began.instant + seconds, offset: began.offset }
+  Span { start: began.instant, end: began.instant + seconds, offset: began.offset, device }
 }
 
 pub fn play(start: Str, seconds: Seconds) -> Play { Play { start: at(start), seconds } }

@@ -4,11 +4,16 @@ import ./clock { ClockTime, Instant }
 
 pub type Seconds = Int where it >= 0
 
-// Some unbroken listening on one device. Which device makes no difference, so it isn't kept.
-pub data Play { start: ClockTime, seconds: Seconds }
+// Some unbroken listening on one device.
+pub data Play { start: ClockTime, seconds: Seconds, device: Text? = none }
 
-// The seconds from `start` up to but not including `end`, all heard on one clock.
-pub data Span { start: Instant, end: Instant, offset: Offset } where start < end
+// Returns the name that this play is listed under.
+pub fn Play.device_name(self) -> Str {
+  if @device is some(name) and not name.is_empty() { name } else { "unknown" }
+}
+
+// The seconds from `start` up to but not including `end`, all heard on one clock and one device.
+pub data Span { start: Instant, end: Instant, offset: Offset, device: Text } where start < end
 
 pub fn Span.first_date(self) -> DayNumber {
   claim result * 86_400 <= @start + @offset * 60 < (result + 1) * 86_400
@@ -75,8 +80,8 @@ pub fn merge(plays: [Play], now: Instant) -> List<Span> {
   claim every i in 1..result.size { result[i - 1].end <= result[i].start }
   claim is_timeline(result, plays, now)
 
-  // The offset breaks ties, so that the order of arrival never decides a second's date.
-  in_order = plays.sorted_by(play => (play.start.instant, play.start.offset))
+  // Ties are broken so that the order of arrival never decides a second's date or its device.
+  in_order = plays.sorted_by(play => (play.start.instant, play.start.offset, play.device_name()))
   var spans = List<Span>()
   for at, play in in_order {
     invariant every second: Instant {
@@ -105,7 +110,9 @@ pub fn merge(plays: [Play], now: Instant) -> List<Span> {
 
     // No play that sorts earlier covers what's left of this one, so it gets those seconds.
     prove every second in start..end { play.gets(second, plays) }
-    if start < end { spans.push(Span { start, end, offset: play.start.offset }) }
+    if start < end {
+      spans.push(Span { start, end, offset: play.start.offset, device: play.device_name() })
+    }
   }
 
   spans
