@@ -28,9 +28,11 @@ test "a file or standard input gives a line of JSON for each listener" with scen
     `"milestones":[{"days":2,"date":"2027-01-06"}],`,
     `"today":{"date":"2027-01-07","seconds_needed":600,"seconds_left":9000,`,
     `"outlook":"spends_token"},"days":[`,
-    `{"date":"2027-01-05","seconds":600,"status":"earned","streak":1,"tokens":1},`,
-    `{"date":"2027-01-06","seconds":700,"status":"earned","streak":2,"tokens":2},`,
-    `{"date":"2027-01-07","seconds":0,"status":"open","streak":2,"tokens":2}]},`,
+    `{"date":"2027-01-05","seconds":600,"status":"earned","streak":1,"tokens":1,`,
+    `"devices":[{"name":"phone","seconds":600}]},`,
+    `{"date":"2027-01-06","seconds":700,"status":"earned","streak":2,"tokens":2,`,
+    `"devices":[{"name":"unknown","seconds":700}]},`,
+    `{"date":"2027-01-07","seconds":0,"status":"open","streak":2,"tokens":2,"devices":[]}]},`,
     `"tokens_returned":["2027-01-06"]}`,
   ].join("")
   with_tool(() => {

@@ -30,7 +30,7 @@ pub fn random_history(edit rng: random.Rng, grain: Grain) -> History {
 
 // Has the test run on a history of each grain, both without changes to its rules and with them.
 pub fn each_history(edit rng: random.Rng) -> History {
-  history = random_history(edit rng, each(Grain.all))
+  history = random_history(edit rng, each(Grain.all)).with_random_devices(edit rng)
   each(history, history.with_random_changes(edit rng))
 }
 
@@ -133,6 +133,12 @@ pub fn History.with_random_changes(self, edit rng: random.Rng) -> History {
 
   rng.shuffle(edit changes)
   History { ..self, changes }
+}
+
+fn History.with_random_devices(self, edit rng: random.Rng) -> History {
+  names: List<Text?> = [none, "", " ", "unknown", "phone", "Phone", "watch", "écran"]
+  plays = @plays.map(play => Play { ..play, device: names[rng.below(names.size)] })
+  History { ..self, plays }
 }
 
 fn sample(grain: Grain) -> List<History> {

@@ -7,13 +7,19 @@ import ./histories {
   random_history, zones,
 }
 import ./streaks {
-  ClockTime, Day, Milestone, NextMinimum, Play, Report, Rules, Status, Today, TokenRules, Upload,
+  ClockTime, Day, Device, Milestone, NextMinimum, Play, Report, Rules, Status, Today, TokenRules,
+  Upload,
 }
 
-// A stretch of one date in which the listener was seen, and the clock that they were on.
-data Sighting { start: Int, end: Int, offset: Int }
+// A stretch of one date in which the listener was seen, and the clock and device they were on.
+data Sighting { start: Int, end: Int, offset: Int, device: Text = "" }
 
 fn Sighting.date(self) -> Int { (@start + @offset * 60).floor_div(day_length) }
+
+fn name_of(play: Play) -> Text {
+  name = play.device else ""
+  if name == "" { "unknown" } else { name }
+}
 
 // Cuts time wherever a play begins, ends or passes its midnight. Between two cuts every second is
 // alike, so the first one speaks for them all.
@@ -36,8 +42,9 @@ fn sightings(history: History) -> List<Sighting> {
     start = cuts[i - 1]
     playing =
       history.plays.filter(play => play.start.instant <= start < play.start.instant + play.seconds)
-    first = playing.min_by(play => (play.start.instant, play.start.offset)) else continue
-    heard.push(Sighting { start, end: cuts[i], offset: first.start.offset })
+    first =
+      playing.min_by(play => (play.start.instant, play.start.offset, name_of(play))) else continue
+    heard.push(Sighting { start, end: cuts[i], offset: first.start.offset, device: name_of(first) })
   }
 
   heard
@@ -45,6 +52,16 @@ fn sightings(history: History) -> List<Sighting> {
 
 fn seconds_on(heard: [Sighting], date: Int) -> Int {
   heard.filter(seen => seen.date() == date).sum(seen => seen.end - seen.start)
+}
+
+fn devices_on(heard: [Sighting], date: Int) -> List<Device> {
+  names = Set.of(heard.filter(seen => seen.date() == date).map(seen => seen.device)).keys()
+  by_name = names.sorted_by(name => name.bytes).map(name => Device {
+    name,
+    seconds: seconds_on(heard.filter(seen => seen.device == name), date),
+  })
+
+  by_name.sorted_by(device => -device.seconds)
 }
 
 // Whether the listener left a clock at `from`, and came to one 9 hours or more ahead at `to`, with
@@ -184,7 +201,8 @@ fn model(history: History) -> Report {
     }
 
     seconds = seconds_on(heard, date)
-    days.push(Day { date: Date.from_day_number(date), seconds, status, streak, tokens })
+    devices = devices_on(heard, date)
+    days.push(Day { date: Date.from_day_number(date), seconds, status, streak, tokens, devices })
 
     if status == :open { break }
   }

@@ -27,6 +27,12 @@ pub fn Span.last_date(self) -> DayNumber {
   clock.date_at(@end - 1, @offset)
 }
 
+// Returns how much of the span is on this date, by its own clock.
+pub fn Span.seconds_during(self, date: DayNumber) -> Int {
+  midnight = clock.midnight_after(date, @offset)
+  max(0, min(@end, midnight) - max(@start, midnight - clock.seconds_per_day))
+}
+
 pub spec fn Play.covers(self, second: Int) -> Bool {
   @start.instant <= second < @start.instant + @seconds
 }

@@ -6,6 +6,7 @@ part promises, terms, proofs/compare, proofs/days, proofs/jumps, proofs/midnight
 import time { Date, DayNumber }
 import ./calendar { Calendar, Mark }
 import ./clock
+import ./devices
 import ./heard { seconds_heard }
 import ./ledger { Standing }
 import ./plays as timeline { Span, is_on_clock, is_played }
@@ -16,6 +17,7 @@ import ./travel
 pub type Change = rulebook.Change
 pub type Changes = rulebook.Changes
 pub type ClockTime = clock.ClockTime
+pub type Device = devices.Device
 pub type InvalidChange = rulebook.InvalidChange
 pub type Length = rulebook.Length
 pub type Minimum = rulebook.Minimum
@@ -46,8 +48,16 @@ pub data Today { date: Date, seconds_needed: Count, seconds_left: Count, outlook
 // What midnight brings if the listener plays nothing more.
 pub type Outlook = safe | spends_token | streak_ends | no_streak
 
-// One date, with the streak and the tokens that it left the listener.
-pub data Day { date: Date, seconds: Int, status: Status, streak: Count, tokens: Count }
+// One date, with the streak and the tokens that it left the listener. Its devices add up to its
+// `seconds`, so a second that several played at once is listed under just one of them.
+pub data Day {
+  date: Date,
+  seconds: Int,
+  status: Status,
+  streak: Count,
+  tokens: Count,
+  devices: List<Device>,
+}
 
 // Reports on one listener. The plays may be in any order, and `now` is on the listener's clock.
 pub fn report(rules: Rules, plays: [Play], now: ClockTime) -> Report {
@@ -172,6 +182,7 @@ pub fn report(rules: Rules, plays: [Play], now: ClockTime) -> Report {
     status: standings[i].status_of(marks[i]),
     streak: standings[i + 1].streak,
     tokens: standings[i + 1].tokens,
+    devices: devices.heard_on(spans, dates[i]),
   })
 
   proof replay_adds_up(days, marks, standings, rules)

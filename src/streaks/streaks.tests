@@ -21,7 +21,7 @@ test "a listener with no plays has no streak" {
     tokens: 0,
     milestones: [],
     today: Today { date: today, seconds_needed: 600, seconds_left: 3600, outlook: :no_streak },
-    days: [Day { date: today, seconds: 0, status: :open, streak: 0, tokens: 0 }],
+    days: [Day { date: today, seconds: 0, status: :open, streak: 0, tokens: 0, devices: [] }],
   }
 }
 

@@ -1,6 +1,5 @@
 // Adds up the listening on each local date.
 import time { DayNumber }
-import ./clock
 import ./plays { Span }
 
 // Returns how much of the span its own clock shows as being on this date.
@@ -51,8 +50,6 @@ fn add_span(edit totals: Map<DayNumber, Int>, span: Span) {
         == ((old totals).get(other) else 0) + if other < date { seconds_on(span, other) } else { 0 }
     }
 
-    midnight = clock.midnight_after(date, span.offset)
-    heard = min(span.end, midnight) - max(span.start, midnight - clock.seconds_per_day)
-    totals.get_or_insert(date, 0) += heard
+    totals.get_or_insert(date, 0) += span.seconds_during(date)
   }
 }
