@@ -16,19 +16,30 @@ Ann plays on two devices at once, uploads January 3 late, and flies from Los Ang
       token returned for 2027-01-03
       milestone: 3 days on 2027-01-03
       today: play 6m more within 2h 30m; missing it spends a token
-        2027-01-01  earned          15m  streak 1, tokens 0
-        2027-01-02  earned          25m  streak 2, tokens 1
-        2027-01-03  earned          30m  streak 3, tokens 1
-        2027-01-04  earned          12m  streak 4, tokens 2
+        2027-01-01  earned          15m  streak 1, tokens 0  (phone 10m, speaker 5m)
+        2027-01-02  earned          25m  streak 2, tokens 1  (phone 25m)
+        2027-01-03  earned          30m  streak 3, tokens 1  (watch 30m)
+        2027-01-04  earned          12m  streak 4, tokens 2  (phone 12m)
         2027-01-05  skipped          0s  streak 4, tokens 2
-        2027-01-06  earned          15m  streak 5, tokens 2
-        2027-01-07  open             4m  streak 5, tokens 2
+        2027-01-06  earned          15m  streak 5, tokens 2  (phone 15m)
+        2027-01-07  open             4m  streak 5, tokens 2  (phone 4m)
 
 The command reads a file like [examples/trip.json](examples/trip.json), or standard input. In it,
 `milestones`, `changes`, `late_plays` and `device` are optional, and every time carries the
 listener's clock offset. `--json` prints a line of JSON for each listener. It exits with 1 for a
 mistake in the input, 2 for a wrong option or a file that can't be read, 3 if output was lost, and
 141 if the reader of its output went away.
+
+## Devices
+
+Each date lists the devices that its total came from, with the most seconds first. A play that names
+none goes under `unknown`. In JSON, each of the `days` has:
+
+    "devices": [{"name": "phone", "seconds": 600}, {"name": "speaker", "seconds": 300}]
+
+Seconds on two devices at once count once, so they're listed under the one whose play began first.
+Ann's speaker played for 10 minutes on January 1, but 5 of them were already her phone's. So **a
+device that isn't listed may still have played,** if another was playing all the while.
 
 ## Change the rules
 
@@ -60,7 +71,7 @@ reads no clock. [examples/demo.stet](examples/demo.stet) is a whole program that
 
 - `report(rules, plays, now)` returns the current and longest streaks, the tokens held, the
   milestones reached, what today still needs and the time left for it, the next minimum, and every
-  date's status.
+  date's status and devices. A play may name its own: `Play { start, seconds, device: "watch" }`.
 - `upload(rules, known, late, now)` returns the report on both lists of plays, and the dates whose
   tokens the late ones won back.
 - `Changes([Change { from, daily_minimum_seconds: 900 }])` makes the `changes` of a `Rules`. It

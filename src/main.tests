@@ -51,8 +51,8 @@ test "the text report gives the streak, and with --days each date" with scenario
       today: play 10m more within 2h 30m; missing it spends a token
     """
   dates = [
-    "    2027-01-05  earned          10m  streak 1, tokens 1\n",
-    "    2027-01-06  earned      11m 40s  streak 2, tokens 2\n",
+    "    2027-01-05  earned          10m  streak 1, tokens 1  (phone 10m)\n",
+    "    2027-01-06  earned      11m 40s  streak 2, tokens 2  (unknown 11m 40s)\n",
     "    2027-01-07  open             0s  streak 2, tokens 2\n",
   ].join("")
   with_tool(() => {
@@ -156,8 +156,8 @@ test "the next minimum follows today, in text and in JSON" with scenarios {
       token returned for 2027-01-06
       today: play 10m more within 2h 30m; missing it spends a token
       next minimum: 15m from 2027-01-10
-        2027-01-05  earned          10m  streak 1, tokens 1
-        2027-01-06  earned      11m 40s  streak 2, tokens 1
+        2027-01-05  earned          10m  streak 1, tokens 1  (phone 10m)
+        2027-01-06  earned      11m 40s  streak 2, tokens 1  (unknown 11m 40s)
         2027-01-07  open             0s  streak 2, tokens 1
     """
   with_tool(() => {
@@ -209,5 +209,67 @@ test "a change's settings have the forms and limits of the first rules" with sce
       [`{"from": "2027-01-04", "daily_minimum_seconds": 900, "milestones": null}`],
       `"rules.changes[0].milestones": is null`,
     )
+  })
+}
+
+// A play on January 1. The device is written in JSON.
+fn play(device: Str, seconds: Int, start: Str) -> Text {
+  "\{\"start\": \"2027-01-01T{start}:00-08:00\", \"seconds\": {seconds}, \"device\": {device}}"
+}
+
+// Returns all that's printed after the date, in a report at 18:00 on January 1.
+fn first_day(option: Str, plays: [Text]) -> Text {
+  input = """
+    \{
+      "rules": \{"daily_minimum_seconds": 600, "tokens": \{"days_per_token": 1, "max_held": 2}},
+      "listeners": [
+        \{"name": "Ann", "now": "2027-01-01T18:00:00-08:00", "plays": [{plays.join(", ")}]}
+      ]
+    }
+    """
+  printed = run_command(option, input: input).stdout
+  printed.cut_text("2027-01-01").1 else panic("today is listed")
+}
+
+test "a date's devices end its row, and are a list in JSON" with scenarios {
+  plays = [
+    play(`"watch"`, 300, "07:00"),
+    play(`"phone"`, 240, "08:00"),
+    play(`"phone"`, 360, "12:00"),
+  ]
+  ties = [
+    play(`"watch"`, 200, "08:00"),
+    play(`"phone"`, 200, "09:00"),
+    play(`"Phone"`, 200, "10:00"),
+    play(`"tv"`, 201, "11:00"),
+  ]
+  with_tool(() => {
+    expect first_day("--days", plays)
+      == "  earned          15m  streak 1, tokens 1  (phone 10m, watch 5m)\n"
+    expect first_day("--json", plays)
+      .contains(`"devices":[{"name":"phone","seconds":600},{"name":"watch","seconds":300}]`)
+    expect first_day("--days", ties)
+      .ends_with("tokens 1  (tv 3m 21s, Phone 3m 20s, phone 3m 20s, watch 3m 20s)\n")
+  })
+}
+
+test "a device that's null or empty is printed as unknown" with scenarios {
+  plays = [
+    play("null", 120, "08:00"),
+    play(`""`, 60, "09:00"),
+    play(`"unknown"`, 60, "10:00"),
+    play(`"car"`, 0, "11:00"),
+  ]
+  with_tool(() => {
+    expect first_day("--days", plays) == "  open             4m  streak 0, tokens 0  (unknown 4m)\n"
+  })
+}
+
+test "a line break in a device's name is replaced in text, and kept in JSON" with scenarios {
+  plays = [play(`"a\nb"`, 600, "12:00")]
+  with_tool(() => {
+    expect first_day("--days", plays)
+      == "  earned          10m  streak 1, tokens 1  (a\u{FFFD}b 10m)\n"
+    expect first_day("--json", plays).contains(`"devices":[{"name":"a\nb","seconds":600}]`)
   })
 }

@@ -2,7 +2,7 @@
 import json { Json }
 import printf
 import time { Date }
-import ./streaks/streaks { Day, Report, Today, Upload }
+import ./streaks/streaks { Day, Device, Report, Today, Upload }
 
 data Line { name: Text, report: Report, tokens_returned: List<Date> }
 
@@ -28,7 +28,7 @@ pub fn as_text(name: Str, upload: Upload, lists_days: Bool) -> Text {
   }
 
   if lists_days {
-    for day in report.days { text += "    {row(day)}\n" }
+    for day in report.days { text += "    {row(day)}{device_list(day.devices)}\n" }
   }
 
   text
@@ -54,6 +54,13 @@ fn advice(today: Today) -> Text {
 fn row(day: Day) -> Text {
   played = duration(day.seconds).pad_start(11)
   "{day.date}  {day.status.name.pad_end(7)} {played}  streak {day.streak}, tokens {day.tokens}"
+}
+
+fn device_list(devices: [Device]) -> Text {
+  if devices.is_empty() { return "" }
+  items =
+    devices.map(device => "{printf.replace_control_chars(device.name)} {duration(device.seconds)}")
+  "  ({items.join(", ")})"
 }
 
 fn days(count: Int) -> Text { count.with_noun("day", "days") }
