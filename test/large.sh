@@ -1,6 +1,6 @@
 #!/bin/sh
-# Runs the built program, $PROGRAM, on a very heavy listener, on the longest possible history, and
-# on rules that change every day.
+# Runs the built program, $PROGRAM, on a very heavy listener, on a million devices, on the longest
+# possible history, and on rules that change every day.
 set -eu
 
 expect_text() {
@@ -24,6 +24,21 @@ END
 "$PROGRAM" --json heavy.json > out
 expect_text out '"current_streak":10000,'
 expect_text out '{"date":"2000-01-01","seconds":6120,'
+expect_text out '"devices":[{"name":"unknown","seconds":6120}]'
+
+# A million devices, one for each second, so that a date lists as many as it can.
+python3 - "$rules" > devices.json <<'END'
+import datetime, sys
+plays = []
+for second in range(1_000_000):
+    start = datetime.datetime(2000, 1, 1) + datetime.timedelta(seconds=second)
+    plays.append('{"start":"%sZ","seconds":1,"device":"d%d"}' % (start.isoformat(), second))
+listener = '{"name":"devices","now":"2000-01-13T00:00:00Z","plays":[%s]}' % ",".join(plays)
+print('{%s,"listeners":[%s]}' % (sys.argv[1], listener))
+END
+"$PROGRAM" --days devices.json > out
+expect_text out '24h  streak 1, tokens 0  (d0 1s, d1 1s, d10 1s, d100 1s, '
+expect_text out ', d999998 1s, d999999 1s)'
 
 # One play that lasts from the first time that's allowed to the last.
 cat > long.json <<END
