@@ -13,7 +13,7 @@ pub fn Play.device_name(self) -> Str {
 }
 
 // The seconds from `start` up to but not including `end`, all heard on one clock and one device.
-pub data Span { start: Instant, end: Instant, offset: Offset, device: Text } where start < end
+pub data Span { start: Instant, end: Instant, offset: Offset, device: Str } where start < end
 
 pub fn Span.first_date(self) -> DayNumber {
   claim result * 86_400 <= @start + @offset * 60 < (result + 1) * 86_400
@@ -86,8 +86,12 @@ pub fn merge(plays: [Play], now: Instant) -> List<Span> {
   claim every i in 1..result.size { result[i - 1].end <= result[i].start }
   claim is_timeline(result, plays, now)
 
+  // The plays are borrowed, so that no device's name is copied.
+  var in_order = List<read Play>()
+  for play in plays { in_order.push(play) }
+
   // Ties are broken so that the order of arrival never decides a second's date or its device.
-  in_order = plays.sorted_by(play => (play.start.instant, play.start.offset, play.device_name()))
+  in_order.sort_by(play => (play.start.instant, play.start.offset, play.device_name()))
   var spans = List<Span>()
   for at, play in in_order {
     invariant every second: Instant {
