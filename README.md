@@ -106,8 +106,8 @@ Every play's offset and length are trusted, so the service should do two things 
 
 These hold of `report` and `upload` themselves, for any rules, plays and time. The claims are in
 [streaks.stet](src/streaks/streaks.stet) and [promises.stet](src/streaks/promises.stet), and their
-terms in terms.stet, heard.stet, plays.stet, rulebook.stet, schedule.stet and travel.stet. Neither
-call panics, short of running out of memory.
+terms in terms.stet, heard.stet, plays.stet, devices.stet, rulebook.stet, schedule.stet and
+travel.stet. Neither call panics, short of running out of memory.
 
 **Seconds and dates**
 - A date's total is the number of seconds before `now` in which something was playing, and which the
@@ -117,6 +117,14 @@ call panics, short of running out of memory.
   unless it comes after one that's still open.
 - A date is earned exactly when its total reaches the minimum in force on it. It can't take a token
   or end a streak until it's over.
+
+**Devices**
+- The seconds of a date's devices add up to its total.
+- A device is only listed on a date if it played some second before `now` while its own clock showed
+  that date.
+- Each is listed once, by seconds and then by name, with just the seconds that its plays got, and
+  never with none. A shared second goes to the play that began first, then to the one further west,
+  and then to the first name.
 
 **Streaks and tokens**
 - The current and longest streaks, the tokens and the milestones are what the listed dates add up
@@ -179,4 +187,4 @@ call panics, short of running out of memory.
   they land. Listening at one stopover, or at several along the way, never leaves more dates missed
   than silence would.
 - Reading times, and the command's input, output and errors. Its largest inputs are a million plays,
-  a history of 10,000 years, and 200,000 changes.
+  a million devices, a history of 10,000 years, and 200,000 changes.

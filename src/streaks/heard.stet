@@ -1,7 +1,8 @@
 // Says what a date's listening is, second by second, and proves that a timeline adds up to that.
 // Nothing here runs.
 import ./clock { Instant }
-import ./plays { Play, Span, is_on_clock, is_played, is_timeline }
+import ./devices
+import ./plays { Play, Span, has_devices_of, is_on_clock, is_played, is_timeline }
 import ./tally
 
 const first_instant = -62_167_132_800
@@ -161,4 +162,83 @@ pub proof fn playing_adds_its_seconds(plays: [Play], next: Play) {
   }
 
   one_clock_adds_up(all, now, now + next.seconds, next.start.offset, today)
+}
+
+// Whether this device played some second before `now` while its clock showed this date.
+pub spec fn has_played(plays: [Play], now: Int, date: Int, name: Str) -> Bool {
+  any play in plays {
+    play.device_name() == name and any second in first_instant..now {
+      play.covers(second) and date_shown(second, play.start.offset) == date
+    }
+  }
+}
+
+// Returns how many of the seconds that count toward this date are credited to this device.
+pub spec fn seconds_credited(plays: [Play], now: Int, date: Int, name: Str) -> Int {
+  range_list(first_instant, now).count(second => goes_to(plays, second, date, name))
+}
+
+pub spec fn goes_to(plays: [Play], second: Int, date: Int, name: Str) -> Bool {
+  any play in plays {
+    play.is_credited(second, plays)
+      and play.device_name() == name
+      and date_shown(second, play.start.offset) == date
+  }
+}
+
+pub proof fn share_adds_up(spans: [Span], plays: [Play], now: Instant, date: Int, name: Str) {
+  require is_timeline(spans, plays, now), has_devices_of(spans, plays)
+
+  claim devices.share(spans, date, name) == seconds_credited(plays, now, date, name)
+  claim if devices.share(spans, date, name) > 0 { has_played(plays, now, date, name) }
+
+  first_shares_add_up(spans, plays, now, date, name, spans.size)
+}
+
+proof fn first_shares_add_up(
+  spans: [Span],
+  plays: [Play],
+  now: Instant,
+  date: Int,
+  name: Str,
+  count: Int,
+) {
+  require is_timeline(spans, plays, now), has_devices_of(spans, plays), 0 <= count <= spans.size
+
+  spec until = if count < spans.size { spans[count].start } else { now }
+  claim devices.share(spans[..count], date, name) == seconds_credited(plays, until, date, name)
+
+  spec from = if count > 0 { spans[count - 1].end } else { first_instant }
+  silence_credits_nothing(plays, from, until, date, name)
+  if count > 0 {
+    first_shares_add_up(spans, plays, now, date, name, count - 1)
+    span_is_credited(plays, spans[count - 1], spans[count - 1].end, date, name)
+  }
+}
+
+proof fn silence_credits_nothing(plays: [Play], from: Instant, until: Int, date: Int, name: Str) {
+  require from <= until, every second in from..until { not is_played(plays, second) }
+
+  claim seconds_credited(plays, until, date, name) == seconds_credited(plays, from, date, name)
+  decreases until - from
+
+  if from < until { silence_credits_nothing(plays, from, until - 1, date, name) }
+}
+
+proof fn span_is_credited(plays: [Play], span: Span, until: Int, date: Int, name: Str) {
+  require has_devices_of([span], plays), span.start <= until <= span.end
+
+  spec shift = span.offset * 60
+  spec heard =
+    max(0, min(until + shift, (date + 1) * 86_400) - max(span.start + shift, date * 86_400))
+  claim seconds_credited(plays, until, date, name)
+    == seconds_credited(plays, span.start, date, name) + if span.device == name { heard } else { 0 }
+
+  decreases until - span.start
+
+  if span.start < until {
+    span_is_credited(plays, span, until - 1, date, name)
+    prove goes_to(plays, until - 1, date, name)
+      == (span.device == name and date_shown(until - 1, span.offset) == date)
+  }
 }

@@ -9,6 +9,8 @@ pub data Play { start: ClockTime, seconds: Seconds, device: Text? = none }
 
 // Returns the name that this play is listed under.
 pub fn Play.device_name(self) -> Str {
+  claim if @device is none or @device == "" { result == "unknown" } else { @device == result }
+
   if @device is some(name) and not name.is_empty() { name } else { "unknown" }
 }
 
@@ -71,6 +73,25 @@ pub spec fn is_timeline(spans: [Span], plays: [Play], now: Int) -> Bool {
     }
 }
 
+// Whether the second is listed under this play's device. Of plays that tie for it, that's the one
+// whose name is first.
+pub spec fn Play.is_credited(self, second: Int, plays: [Play]) -> Bool {
+  @gets(second, plays) and every other in plays {
+    if other.covers(second) and other.start == @start { @device_name() <= other.device_name() }
+  }
+}
+
+// Whether each span has the clock and the device of a play that's credited with all its seconds.
+pub spec fn has_devices_of(spans: [Span], plays: [Play]) -> Bool {
+  every span in spans {
+    any play in plays {
+      play.start.offset == span.offset
+        and play.device_name() == span.device
+        and every second in span.start..span.end { play.is_credited(second, plays) }
+    }
+  }
+}
+
 // Returns how many of the spans count this second.
 pub spec fn times_counted(spans: [Span], second: Int) -> Int {
   spans.count(span => span.start <= second < span.end)
@@ -85,6 +106,7 @@ pub fn merge(plays: [Play], now: Instant) -> List<Span> {
 
   claim every i in 1..result.size { result[i - 1].end <= result[i].start }
   claim is_timeline(result, plays, now)
+  claim has_devices_of(result, plays)
 
   // The plays are borrowed, so that no device's name is copied.
   var in_order = List<read Play>()
@@ -100,6 +122,7 @@ pub fn merge(plays: [Play], now: Instant) -> List<Span> {
     }
 
     invariant every span in spans { span.end <= spans[spans.size - 1].end }
+    invariant has_devices_of(spans, plays)
 
     invariant every span in spans {
       span.end <= now
@@ -120,6 +143,7 @@ pub fn merge(plays: [Play], now: Instant) -> List<Span> {
 
     // No play that sorts earlier covers what's left of this one, so it gets those seconds.
     prove every second in start..end { play.gets(second, plays) }
+    prove every second in start..end { play.is_credited(second, plays) }
     if start < end {
       spans.push(Span { start, end, offset: play.start.offset, device: play.device_name() })
     }

@@ -84,6 +84,27 @@ pub fn report(rules: Rules, plays: [Play], now: ClockTime) -> Report {
     day.seconds == seconds_heard(plays, now.instant, day.date.day_number())
   }
 
+  // A date's devices add up to its total, and none is shown that played nothing on it.
+  claim every day in result.days { day.devices.sum(device => device.seconds) == day.seconds }
+  claim every day in result.days {
+    every device in day.devices {
+      heard.has_played(plays, now.instant, day.date.day_number(), device.name)
+    }
+  }
+
+  // Each is listed once and in order, with just the seconds that its plays got.
+  claim every day in result.days {
+    day.devices.all_distinct(device => device.name) and devices.is_ranked(day.devices)
+  }
+
+  claim every day in result.days {
+    every device in day.devices {
+      device.seconds > 0
+        and device.seconds
+          == heard.seconds_credited(plays, now.instant, day.date.day_number(), device.name)
+    }
+  }
+
   // A date counts exactly when it has its own minimum, and is only held against the listener once
   // it's over.
   claim every day in result.days {
@@ -184,6 +205,14 @@ pub fn report(rules: Rules, plays: [Play], now: ClockTime) -> Report {
     tokens: standings[i + 1].tokens,
     devices: devices.heard_on(spans, dates[i]),
   })
+
+  prove every date: DayNumber, name: Text {
+    share = devices.share(spans, date, name)
+    share == heard.seconds_credited(plays, now.instant, date, name)
+      and if share > 0 { heard.has_played(plays, now.instant, date, name) }
+  } by {
+    heard.share_adds_up(spans, plays, now.instant, date, name)
+  }
 
   proof replay_adds_up(days, marks, standings, rules)
   proof skipped_days_are_counted(days, lived.skipped)
