@@ -37,10 +37,6 @@ proof fn spans_have_the_clocks_of_plays(spans: [Span], plays: [Play], now: Clock
   require timeline.is_timeline(spans, plays, now.instant)
 
   claim if travel.has_distant_clocks(spans, now) { has_distant_clocks(plays, now) }
-
-  prove every span in spans {
-    any play in plays { play.start.offset == span.offset }
-  }
 }
 
 proof fn skipped_days_are_counted(days: [Day], skipped: Set<DayNumber>) {

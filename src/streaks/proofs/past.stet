@@ -123,6 +123,8 @@ proof fn past_milestone_stays(
   spec shift = first_date(before.days) - first_date(after.days)
   if before.days.find_where(day => day.reaches(milestone.days, rules)) is some(i) {
     prove after.days[i + shift].date == milestone.date
+
+    // The same date reaches it under the changed rules, and no earlier one does.
     prove after.days[i + shift].reaches(milestone.days, changed)
     if after.days.find_where(day => day.reaches(milestone.days, changed)) is some(j) {
       prove before.days[j - shift].date == after.days[j].date
