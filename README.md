@@ -110,9 +110,9 @@ terms in terms.stet, heard.stet, plays.stet, devices.stet, rulebook.stet, schedu
 travel.stet. Neither call panics, short of running out of memory.
 
 **Seconds and dates**
-- A date's total is the number of seconds before `now` in which something was playing, and which the
-  clock of the play that began first shows on that date. So a second counts once, however many
-  devices played it. Neither the order of plays nor sending them twice changes a total.
+- Each second that was played before `now` counts once, however many devices played it. It goes to
+  the date on the clock of the play that began first, or of the one further west if they began
+  together. Neither the order of plays nor sending them twice changes a date's total.
 - The report lists an unbroken run of dates with today in it. No date with listening is left out,
   unless it comes after one that's still open.
 - A date is earned exactly when its total reaches the minimum in force on it. It can't take a token
@@ -122,9 +122,10 @@ travel.stet. Neither call panics, short of running out of memory.
 - The seconds of a date's devices add up to its total.
 - A device is only listed on a date if it played some second before `now` while its own clock showed
   that date.
-- Each is listed once, by seconds and then by name, with just the seconds that its plays got, and
-  never with none. A shared second goes to the play that began first, then to the one further west,
-  and then to the first name.
+- A second that several devices played goes to the same play as it does for the total. If that's a
+  tie, it goes to the first name.
+- Each device that got any seconds is listed once, with just those seconds. The most come first, and
+  ties go by name.
 
 **Streaks and tokens**
 - The current and longest streaks, the tokens and the milestones are what the listed dates add up
@@ -136,40 +137,47 @@ travel.stet. Neither call panics, short of running out of memory.
   settings are the latest that were given on or before it, or else the first ones.
 - If adding a change leaves the same earlier dates skipped, it alters no earlier date's status,
   streak, tokens or milestones. Which changes can move a skip is only tested.
-- No change takes a token away. From one date to the next, the tokens held only drop by the one that
-  covers it.
+- Tokens that are held when a change begins are kept, even if it lowers `max_held`. From one date to
+  the next, a token is only lost by covering that date. A backdated change can still leave fewer
+  tokens than an earlier report showed.
 - The next minimum is on the first date after today whose minimum differs from today's, and is left
   out only if there's none.
 
 **Travel**
 - If the listener's clock jumps forward by 9 hours or more between one play and the next, or between
-  their last play and now, the first date in between is earned or skipped. So that holds for someone
-  who has landed and played nothing yet. A skipped date costs neither the streak nor a token.
-- No more dates are skipped than jumps are found. There's at most one jump for each 9 hours that the
-  clock went forward in all, with no single change counting for more than 9. Which smaller changes
-  add up to a jump is only tested.
-- No date is skipped unless two of the listener's clocks are 9 hours or more apart. Once they are,
-  even by one play long ago, which other dates are skipped is only tested. So is a journey with
-  plays at its stopovers.
+  their last play and now, the first whole date in between is earned or skipped. But if they change
+  clocks again before they play anything, that skip can be lost.
+- A skipped date costs neither the streak nor a token.
+- At most one date is skipped for each 9 hours that the clock went forward in all. A single change
+  of clock counts for 9 hours at most, however large it is.
+- No date is skipped unless two of the listener's clocks are 9 hours or more apart.
+
+The rest of travel is only tested: which smaller changes add up to a jump, journeys with plays at
+their stopovers, jumps with no whole date in between, and that no other date is skipped.
 
 **Late uploads, on any clocks**
 - `upload` gives the report that the plays would have given on time. If they bring a date that took
   a token up to the minimum, it's listed as returned. A date is listed once, and only if it took a
   token and is now earned or skipped.
-- An upload that undoes no skip, and overlaps no play on another clock, takes back no earned date.
-  Which uploads undo a skip is only tested.
-- If it takes back no earned or skipped date, it never shortens the current or longest streak, or
-  leaves fewer tokens. The listener then has more tokens on each returned date than they had. If
-  they've fallen short on no date since, they're still a token ahead, or else hold at least the
-  `max_held` of some date since.
+- An upload can cost a streak or a token, but only by taking back a date that was earned or skipped.
+  For that it has to undo a skip, or overlap a play on another clock. Which uploads undo a skip is
+  only tested.
+- If it takes back no date, the listener has more tokens on each returned date than they had. They
+  have more today too, unless they've since fallen short on a date, or hold as many as `max_held`
+  allowed on some date since.
 
 **Today, once every play has ended**
-- The time left runs to the listener's midnight. Playing from now, and stopping by then, earns today
-  exactly if it lasts for the seconds needed.
+- The time left runs to midnight on the clock that the listener has now. It doesn't allow for a
+  change of clock before then, such as the start of summer time.
+- Playing from now, and stopping by that midnight, earns today exactly if it lasts at least the
+  seconds needed.
 
-**If no two of the listener's clocks are 9 hours apart**
-- Once every play has ended, the report at midnight with no more plays is what the outlook said.
+**For a listener who has never had two clocks 9 hours or more apart**
+- If every play has ended, nothing more is played and the clock doesn't change, midnight brings what
+  the outlook said.
 - Neither the order of plays nor sending them twice changes the streaks or the tokens.
+
+After one such trip, however long ago, these two are only tested.
 
 ## What's only tested
 
