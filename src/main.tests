@@ -78,6 +78,29 @@ test "the advice for today fits the hour and what's at stake" with scenarios {
   })
 }
 
+test "a traveler whose skip would move at midnight is warned" with scenarios {
+  input = """
+    \{
+      "rules": \{"daily_minimum_seconds": 600, "tokens": \{"days_per_token": 7, "max_held": 2}},
+      "listeners": [\{"name": "Ann", "now": "2027-01-05T23:40:00+05:00", "plays": [
+        \{"start": "2027-01-02T08:00:00-08:00", "seconds": 600},
+        \{"start": "2027-01-03T08:00:00-08:00", "seconds": 600},
+        \{"start": "2027-01-04T08:00:00-08:00", "seconds": 180},
+        \{"start": "2027-01-06T00:15:00+08:00", "seconds": 180}
+      ]}]
+    }
+    """
+  text = """
+    Ann
+      streak: 2 days (longest 2)
+      tokens: 0
+      today: play 10m more within 20m; missing it ends the streak
+    """
+  with_tool(() => {
+    expect run_command("", input: input) == CommandResult { stdout: "{text}\n" }
+  })
+}
+
 fn expect_refusal(right: Str, wrong: Str, path: Str, reason: Str) {
   expect run_command("", input: valid.replace(right, wrong))
     == CommandResult { exit_code: 1, stderr: "streaks: \"{path}\": {reason}\n" }

@@ -90,3 +90,31 @@ test "a listener in Los Angeles with one device on UTC isn't a traveler" {
   at_home = report(rules, plays, at("2027-01-06T12:00:00-08:00"))
   expect statuses(at_home) == [:earned, :missed, :earned]
 }
+
+// The stopover's clock is ahead of Almaty's, and already shows January 6.
+fn los_angeles_to_almaty() -> List<Play> {
+  [
+    play("2027-01-02T08:00:00-08:00", 600),
+    play("2027-01-03T08:00:00-08:00", 600),
+    play("2027-01-04T08:00:00-08:00", 180),
+    play("2027-01-06T00:15:00+08:00", 180),
+  ]
+}
+
+test "a song at a stopover that's already in tomorrow doesn't end the streak early" {
+  landed = report(rules, los_angeles_to_almaty(), at("2027-01-05T23:40:00+05:00"))
+  expect statuses(landed) == [:earned, :earned, :skipped, :open]
+  expect (landed.current_streak, landed.today.outlook) == (2, :streak_ends)
+  expect (landed.today.seconds_needed, landed.today.seconds_left) == (600, 1200)
+}
+
+test "earning today in Almaty keeps the skip where it is, and missing it moves the skip" {
+  plays = los_angeles_to_almaty() + [play("2027-01-05T23:40:00+05:00", 600)]
+  saved = report(rules, plays, at("2027-01-05T23:50:00+05:00"))
+  expect statuses(saved) == [:earned, :earned, :skipped, :earned, :open]
+  expect saved.current_streak == 3
+
+  midnight = report(rules, los_angeles_to_almaty(), at("2027-01-06T00:00:00+05:00"))
+  expect statuses(midnight) == [:earned, :earned, :missed, :skipped, :open]
+  expect midnight.current_streak == 0
+}
