@@ -1,6 +1,6 @@
 // Compares a journey with the same one made in silence. It knows nothing of how jumps are found.
 import random
-import ./histories { History, day_length, hour, odd_offsets, one_of }
+import ./histories { History, day_length, hour, odd_offsets, on_the_hour, one_of }
 import ./streaks { ClockTime, Play, Rules, TokenRules }
 
 const rules = Rules {
@@ -60,17 +60,25 @@ test "listening at stopovers never leaves more dates missed than silence would" 
   var rng = random.new(seed)
   for _ in 0..10 {
     (landed, on_the_way) = random_journey(edit rng)
-
-    // A stopover past the destination can be on tomorrow's date, and then today takes the skip
-    // until it's earned or over.
-    if on_the_way.all(play => play.start.offset < landed.now.offset) {
-      expect_no_worse_for(on_the_way, landed)
-    }
-
+    expect_no_worse_for(on_the_way, landed)
     expect_no_worse_for(on_the_way, History {
       rules,
       plays: landed.plays + [random_play(edit rng, landed.now.instant, landed.now.offset)],
       now: ClockTime { ..landed.now, instant: landed.now.instant + 2 * day_length },
     })
   }
+}
+
+// Random journeys seldom land on an earlier date than their stopover's, so this tries each hour.
+test "a song on a clock ahead of the destination leaves no more dates missed than silence" {
+  (home, away, stop) = each((-8, 5, 8), (-8, 1, 13), (0, 9, 14))
+  takeoff = each(0..24)
+  stopover = takeoff + each(5, 17, 29)
+  plays = [
+    Play { start: on_the_hour(takeoff - 24, home), seconds: 600 },
+    Play { start: on_the_hour(takeoff, home), seconds: each(180, 600) },
+  ]
+
+  song = Play { start: on_the_hour(stopover, stop), seconds: each(180, 600) }
+  expect_no_worse_for([song], History { rules, plays, now: on_the_hour(stopover + 2, away) })
 }

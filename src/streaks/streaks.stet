@@ -140,8 +140,19 @@ pub fn report(rules: Rules, plays: [Play], now: ClockTime) -> Report {
   claim if result.days.any(day => day.status == :skipped) { has_distant_clocks(plays, now) }
 
   // One jump excuses one date at most. The claims of `crossings` limit how many jumps there are.
-  claim result.days.count(day => day.status == :skipped)
-    <= travel.crossings(timeline.merge(plays, now.instant), now).size
+  spec trips = travel.crossings(timeline.merge(plays, now.instant), now)
+  claim result.days.count(day => day.status == :skipped) <= trips.size
+
+  // A date that isn't over is only skipped on a journey that has cost the listener nothing.
+  claim every day in result.days {
+    date = day.date.day_number()
+    if day.status == :skipped {
+      any trip in trips {
+        trip.journey.includes(date)
+          and (date < now.date() or costs_nothing(trip.journey, result.days))
+      }
+    }
+  }
 
   // A skipped date costs nothing.
   claim every i in 1..result.days.size {

@@ -76,6 +76,13 @@ pub spec fn has_distant_clocks(plays: [Play], now: ClockTime) -> Bool {
   }
 }
 
+// Whether none of the passage's dates is missed or takes a token.
+pub spec fn costs_nothing(passage: travel.Passage, days: [Day]) -> Bool {
+  every day in days {
+    if passage.includes(day.date.day_number()) { day.status is :earned | :skipped | :open }
+  }
+}
+
 // Dates before the first day count as missed, and those after the last are still open.
 pub spec fn status_on(days: [Day], date: Int) -> Status {
   if date < first_date(days) {
