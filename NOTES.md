@@ -25,6 +25,8 @@
     it, unless it changes the minimum during a journey and so moves a skip.
 11. The seconds shown for my devices on a date add up to that date's total.
 12. I'm never shown a device on a date on which it played nothing.
+13. A jump never excuses a date that isn't over while an earlier date of its journey is missed or
+    takes a token.
 
 All of these hold across changes of the rules.
 
@@ -44,6 +46,7 @@ All of these hold across changes of the rules.
   to make 9 hours, its other dates come next: the nearest before the jump, and then the nearest
   after it. Or else it's the date of the play before the journey, or else that of the play after it.
   The listener's clock now counts as a play after the last one.
+- But a date that isn't over yet, being today or later, comes after all those that are over.
 - So when a late upload earns the date that was taken as skipped, the skip moves to the next of
   those dates, if there still is one, and it's that date's token that comes back.
 - Tokens are listed as returned date by date. If the same upload shows that another date wasn't
@@ -56,9 +59,9 @@ All of these hold across changes of the rules.
 - If the listener has flown back into an earlier date, that date is open again. A later date that
   they've already earned waits, with its milestone, until the reopened date is earned or over. So
   both streaks can drop for a while, and a milestone can vanish and come back.
-- Until a traveler plays something on their new clock, a midnight can move the skip from an earlier
-  date of their journey to the date that has just ended. The outlook allows for that, and then goes
-  by the streak and the tokens that they had on the earlier date.
+- Midnight can move a skip to the date that has just ended, and the outlook allows for that. If the
+  skip comes from an earlier date, the outlook goes by the streak and the tokens that the listener
+  had then. If it comes from a later date, today is safe.
 - The time left goes by the offset that the listener has now. So in the hours before summer time
   begins it's an hour too long.
 - Every play's offset and length are trusted.

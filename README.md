@@ -145,8 +145,10 @@ travel.stet. Neither call panics, short of running out of memory.
 
 **Travel**
 - If the listener's clock jumps forward by 9 hours or more between one play and the next, or between
-  their last play and now, the first whole date in between is earned or skipped. But if they change
-  clocks again before they play anything, that skip can be lost.
+  their last play and now, the first whole date in between is earned or skipped once it's over. But
+  if they change clocks again before they play anything, that skip can be lost.
+- A date that isn't over is only skipped on a journey none of whose dates is missed or takes a
+  token.
 - A skipped date costs neither the streak nor a token.
 - At most one date is skipped for each 9 hours that the clock went forward in all. A single change
   of clock counts for 9 hours at most, however large it is.

@@ -4,7 +4,7 @@ import ./clock { ClockTime }
 import ./plays { Span }
 import ./rulebook { Rules }
 import ./tally
-import ./travel
+import ./travel { Crossing, Passage }
 
 // A date is open if it's neither earned nor skipped, but isn't over yet.
 pub type Mark = earned | skipped | missed | open
@@ -14,7 +14,7 @@ pub data Calendar {
   rules: read Rules,
   seconds: Map<DayNumber, Int>,
   skipped: Set<DayNumber>,
-  at_stake: DayNumber,  // The date that's missed at midnight, if today is still open then.
+  at_stake: DayNumber?,  // The date that midnight makes a missed one, if nothing more is played.
 }
 
 pub fn Calendar.new(spans: [Span], now: ClockTime, rules: Rules) -> Calendar {
@@ -28,7 +28,7 @@ pub fn Calendar.new(spans: [Span], now: ClockTime, rules: Rules) -> Calendar {
   // Someone who leaves on Monday and lands 9 hours ahead on Wednesday hasn't missed Tuesday.
   claim every i in 1..spans.size {
     if spans[i].offset - spans[i - 1].offset >= 540
-        and spans[i].first_date() >= spans[i - 1].last_date() + 2 {
+        and min(spans[i].first_date(), now.date()) >= spans[i - 1].last_date() + 2 {
       result.mark(spans[i - 1].last_date() + 1) is :earned | :skipped
     }
   }
@@ -42,12 +42,16 @@ pub fn Calendar.new(spans: [Span], now: ClockTime, rules: Rules) -> Calendar {
 
   claim result.skipped.is_empty() or travel.has_distant_clocks(spans, now)
   claim result.skipped.size <= travel.crossings(spans, now).size
+  claim result.skips_fairly(travel.crossings(spans, now))
 
-  // The date at stake is among those that count so far.
-  claim result.at_stake <= result.today
-  claim result.at_stake == result.today or result.skipped.has(result.at_stake)
-  claim result.at_stake == result.today
-    or any date: DayNumber { date <= result.at_stake and result.seconds_on(date) > 0 }
+  // The date at stake is among those that count so far. Without a jump, it can only be today.
+  claim if result.at_stake is some(due) and due != result.today {
+    due < result.today and any date: DayNumber { date <= due and result.seconds_on(date) > 0 }
+  }
+
+  claim if not travel.has_distant_clocks(spans, now) {
+    result.at_stake == if result.mark(result.today) == :open { result.today } else { none }
+  }
 
   seconds = tally.seconds_by_date(spans)
   prove every date: DayNumber {
@@ -63,11 +67,11 @@ pub fn Calendar.new(spans: [Span], now: ClockTime, rules: Rules) -> Calendar {
 
   // Skips are chosen by the same minimums that `mark` goes by.
   prove every date: DayNumber {
-    if earned.has(date) { (seconds.get(date) else 0) >= rules.minimum_in_force(date) }
+    earned.has(date) == ((seconds.get(date) else 0) >= rules.minimum_in_force(date))
   }
 
   trips = travel.crossings(spans, now)
-  skipped = travel.skipped_dates(trips, earned)
+  skipped = travel.skipped_dates(trips, earned, now.date())
   prove every trip in trips {
     trip.journey.left == now.date() or (seconds.get(trip.journey.left) else 0) > 0
   }
@@ -80,23 +84,44 @@ pub fn Calendar.new(spans: [Span], now: ClockTime, rules: Rules) -> Calendar {
     date >= now.date() or any seen: DayNumber { seen <= date and (seconds.get(seen) else 0) > 0 }
   }
 
-  at_stake = date_losing_its_skip(spans, now, earned, skipped) else now.date()
+  at_stake = date_at_stake(spans, now, trips, earned, skipped)
   Calendar { today: now.date(), rules, seconds, skipped, at_stake }
 }
 
-// Until a traveler plays something on their new clock, each midnight makes their journey look a
-// date longer. That can move its skip from the date that they left to the one that has just ended.
-fn date_losing_its_skip(
+// Midnight can move a skip to the date that has just ended. If that takes it from an earlier date,
+// that one is at stake in place of today, and if from a later date, none is.
+fn date_at_stake(
   spans: [Span],
   now: ClockTime,
+  trips: [Crossing],
   earned: Set<DayNumber>,
   skipped: Set<DayNumber>,
 ) -> DayNumber? {
-  claim if result is some(date) { skipped.has(date) and date < now.date() }
+  // Until a traveler plays something on their new clock, each midnight makes their journey look a
+  // date longer.
+  tonight = if spans.last()?.offset != now.offset and now.midnight() is some(midnight) {
+    travel.skipped_dates(travel.crossings(spans, midnight), earned, now.date() + 1)
+  } else {
+    travel.skipped_dates(trips, earned, now.date() + 1)
+  }
 
-  if (try spans.last()).offset == now.offset { return none }
-  tonight = travel.skipped_dates(travel.crossings(spans, try now.midnight()), earned)
+  if travel.needs_excuse(now.date(), earned, tonight) { return now.date() }
   skipped.keys().first_where(date => date < now.date() and not tonight.has(date))
+}
+
+// Whether each skipped date is on a journey that passed over no missed date with a better right.
+pub spec fn Calendar.skips_fairly(self, trips: [Crossing]) -> Bool {
+  every date in @skipped {
+    any trip in trips {
+      trip.journey.includes(date) and (date < @today or @misses_none_of(trip.journey))
+    }
+  }
+}
+
+pub spec fn Calendar.misses_none_of(self, passage: Passage) -> Bool {
+  every date: DayNumber {
+    if passage.includes(date) { @mark(date) != :missed }
+  }
 }
 
 proof fn seen_dates_have_seconds(spans: [Span], date: Int) {

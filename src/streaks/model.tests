@@ -92,7 +92,7 @@ fn dates_between(left: Int, arrived: Int) -> List<Int> {
   List.filled_by(max(arrived - left - 1, 0), i => left + 1 + i)
 }
 
-fn dates_skipped(seen: [Sighting], earned: [Int]) -> List<Int> {
+fn dates_skipped(seen: [Sighting], earned: [Int], today: Int) -> List<Int> {
   var skipped = List<Int>()
   found = jumps(seen)
   for i, (from, to) in found {
@@ -108,10 +108,11 @@ fn dates_skipped(seen: [Sighting], earned: [Int]) -> List<Int> {
     }
 
     on_the_way = dates_between(left, arrived)
-    choices = dates_between(seen[from].date(), seen[to].date())
+    in_order = dates_between(seen[from].date(), seen[to].date())
       + on_the_way.filter(date => date < seen[to].date()).reversed()
       + on_the_way
       + [left, arrived]
+    choices = in_order.filter(date => date < today) + in_order.filter(date => date >= today)
     if choices.first_where(date => not earned.has(date) and not skipped.has(date)) is some(date) {
       skipped.push(date)
     }
@@ -172,7 +173,7 @@ fn model(history: History) -> Report {
 
   dates = heard.map(sighting => sighting.date())
   earned = dates.filter(date => seconds_on(heard, date) >= minimum_on(history, date))
-  skipped = dates_skipped(heard + [now], earned)
+  skipped = dates_skipped(heard + [now], earned, now.date())
 
   var days = List<Day>(), streak = 0, tokens = 0, progress = 0
   ends = (dates + [now.date()]).sorted()
@@ -207,10 +208,14 @@ fn model(history: History) -> Report {
     if status == :open { break }
   }
 
-  // Midnight may move a skip, and then it's the date that loses it that needs a token.
+  // Midnight may move a skip. The date that needs a token is the one that's over by then, and left
+  // without a skip.
   midnight = next_midnight(now.start, now.offset)
-  tonight = dates_skipped(heard + [Sighting { ..now, start: midnight, end: midnight }], earned)
-  due = skipped.first_where(date => not tonight.has(date)) else now.date()
+  tomorrow = Sighting { ..now, start: midnight, end: midnight }
+  tonight = dates_skipped(heard + [tomorrow], earned, tomorrow.date())
+  due = days[..tomorrow.date() - ends[0]].first_where(
+    day => day.status is :skipped | :open and not tonight.has(day.date.day_number())
+  )
   today = days[now.date() - ends[0]]
   Report {
     current_streak: streak,
@@ -221,11 +226,10 @@ fn model(history: History) -> Report {
       date: today.date,
       seconds_needed: max(minimum_on(history, now.date()) - today.seconds, 0),
       seconds_left: midnight - now.start,
-      outlook: match today.status {
+      outlook: match due {
         _ if streak == 0 => :no_streak
-        :open if days[due - ends[0]].streak == 0 => :safe
-        :open if days[due - ends[0]].tokens > 0 => :spends_token
-        :open => :streak_ends
+        some(day) if day.tokens > 0 => :spends_token
+        some(day) if day.streak > 0 => :streak_ends
         else => :safe
       },
     },

@@ -1,8 +1,13 @@
 // Checks what a report says about today against the reports that come after it.
 import random
 import ./helpers { at, play }
-import ./histories { History, each_history, hour }
+import ./histories { History, each_history, hour, odd_offsets, one_of }
 import ./streaks { ClockTime, Outlook, Play, Report, Rules, TokenRules }
+
+const no_tokens = Rules {
+  daily_minimum_seconds: 600,
+  tokens: TokenRules { days_per_token: 1, max_held: 0 },
+}
 
 // Cuts off whatever would still be playing, or hasn't begun.
 fn History.stopped(self) -> History {
@@ -98,6 +103,20 @@ test "a streak that began after the date that falls due is safe" {
   expect_outlook_to_come_true(history)
 }
 
+test "today is safe if midnight will bring it the skip from a later date" {
+  plays = [
+    play("2027-01-03T08:00:00-10:00", 600),
+    play("2027-01-04T01:00:00-10:00", 180),
+    play("2027-01-06T00:05:00+14:00", 180),
+  ]
+
+  history = History { rules: no_tokens, plays, now: at("2027-01-04T23:30:00-11:00") }
+  report = history.report()
+  expect report.days.map(day => day.status) == [:earned, :open]
+  expect report.today.outlook == :safe
+  expect_outlook_to_come_true(history)
+}
+
 // Random histories seldom move a skip at midnight, so this tries every short journey among three
 // clocks, after two days at home. The first set is two jumps wide. In the second, one step east is
 // too small for a jump and the other is just enough.
@@ -118,4 +137,25 @@ test "the outlook comes true on every short journey" {
     plays,
     now,
   })
+}
+
+// Several jumps share their dates here, and the listener has often been in tomorrow already.
+test "the outlook comes true after many quick changes of clock" (seed: u32) {
+  var rng = random.new(seed)
+  for _ in 0..50 {
+    var now = ClockTime { instant: rng.below(24 * hour), offset: one_of(edit rng, odd_offsets) }
+    var plays = [72, 48, 24].map(hours => Play {
+      start: ClockTime { ..now, instant: now.instant - hours * hour },
+      seconds: 600,
+    })
+
+    for _ in 0..2 + rng.below(6) {
+      plays.push(Play { start: now, seconds: one_of(edit rng, [60, 60, 600]) })
+      pause = 600 + rng.below(one_of(edit rng, [2, 12, 40]) * hour)
+      now = ClockTime { instant: now.instant + pause, offset: one_of(edit rng, odd_offsets) }
+    }
+
+    tokens = TokenRules { days_per_token: 1 + rng.below(3), max_held: rng.below(3) }
+    expect_outlook_to_come_true(History { rules: Rules { ..no_tokens, tokens }, plays, now })
+  }
 }

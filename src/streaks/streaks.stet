@@ -127,10 +127,10 @@ pub fn report(rules: Rules, plays: [Play], now: ClockTime) -> Report {
     result.days[i].tokens >= result.days[i - 1].tokens - spent
   }
 
-  // Someone who leaves on Monday and is 9 hours ahead on Wednesday hasn't missed Tuesday,
-  // whether or not they've played anything since. Nobody is let off a date without such clocks.
+  // Someone who leaves on Monday and is 9 hours ahead on Wednesday is let off Tuesday once it's
+  // over, whether or not they've played anything since. Nobody is let off without such clocks.
   claim every left: ClockTime, arrived: ClockTime {
-    if is_jump(left, arrived, plays, now) and left.date() + 1 < arrived.date() {
+    if is_jump(left, arrived, plays, now) and left.date() + 1 < min(arrived.date(), now.date()) {
       every day in result.days {
         if day.date.day_number() == left.date() + 1 { day.status is :earned | :skipped }
       }
@@ -144,15 +144,7 @@ pub fn report(rules: Rules, plays: [Play], now: ClockTime) -> Report {
   claim result.days.count(day => day.status == :skipped) <= trips.size
 
   // A date that isn't over is only skipped on a journey that has cost the listener nothing.
-  claim every day in result.days {
-    date = day.date.day_number()
-    if day.status == :skipped {
-      any trip in trips {
-        trip.journey.includes(date)
-          and (date < now.date() or costs_nothing(trip.journey, result.days))
-      }
-    }
-  }
+  claim skips_fairly(result.days, trips, now.date())
 
   // A skipped date costs nothing.
   claim every i in 1..result.days.size {
@@ -196,7 +188,7 @@ pub fn report(rules: Rules, plays: [Play], now: ClockTime) -> Report {
 
   lived = Calendar(spans, now, rules)
   prove every left: ClockTime, arrived: ClockTime {
-    if is_jump(left, arrived, plays, now) and left.date() + 1 < arrived.date() {
+    if is_jump(left, arrived, plays, now) and left.date() + 1 < min(arrived.date(), now.date()) {
       lived.mark(left.date() + 1) is :earned | :skipped
     }
   } by {
@@ -227,9 +219,10 @@ pub fn report(rules: Rules, plays: [Play], now: ClockTime) -> Report {
 
   proof replay_adds_up(days, marks, standings, rules)
   proof skipped_days_are_counted(days, lived.skipped)
+  proof days_skip_fairly(days, lived, trips)
 
   standing = standings[dates.size]
-  at_stake = standings[lived.at_stake - dates[0]]
+  at_stake = lived.at_stake.map(date => standings[date - dates[0]])
   Report {
     current_streak: standing.streak,
     longest_streak: standing.longest,
@@ -239,7 +232,7 @@ pub fn report(rules: Rules, plays: [Play], now: ClockTime) -> Report {
       date: Date.from_day_number(lived.today),
       seconds_needed: max(rules.minimum_on(lived.today) - lived.seconds_on(lived.today), 0),
       seconds_left: now.seconds_left(),
-      outlook: outlook(lived.mark(lived.today), standing.streak, at_stake),
+      outlook: outlook(standing.streak, at_stake),
     },
     next_minimum: rules.next_minimum(lived.today),
     days,
@@ -400,9 +393,10 @@ fn milestones_reached(rules: Rules, days: [Day]) -> List<Milestone> {
   reached
 }
 
-// `at_stake` is where the listener stood before the date that midnight would make a missed one.
-fn outlook(today: Mark, streak: Count, at_stake: Standing) -> Outlook {
+// `at_stake` is where the listener stood before the date, if any, that midnight would make missed.
+fn outlook(streak: Count, at_stake: Standing?) -> Outlook {
   if streak == 0 { return :no_streak }
-  if today != :open or at_stake.streak == 0 { return :safe }
-  if at_stake.tokens > 0 { :spends_token } else { :streak_ends }
+  before = at_stake else return :safe
+  if before.streak == 0 { return :safe }
+  if before.tokens > 0 { :spends_token } else { :streak_ends }
 }

@@ -76,6 +76,18 @@ pub spec fn has_distant_clocks(plays: [Play], now: ClockTime) -> Bool {
   }
 }
 
+// Whether each skipped date is on some journey, and is over unless that journey costs nothing.
+pub spec fn skips_fairly(days: [Day], trips: [travel.Crossing], today: Int) -> Bool {
+  every day in days {
+    date = day.date.day_number()
+    if day.status == :skipped {
+      any trip in trips {
+        trip.journey.includes(date) and (date < today or costs_nothing(trip.journey, days))
+      }
+    }
+  }
+}
+
 // Whether none of the passage's dates is missed or takes a token.
 pub spec fn costs_nothing(passage: travel.Passage, days: [Day]) -> Bool {
   every day in days {

@@ -125,25 +125,52 @@ fn Crossing.widen_journey(edit self, left: DayNumber, arrived: DayNumber) {
 fn skips_a_date(from: Offset, to: Offset) -> Bool { to - from >= min_jump_minutes }
 
 // Returns the dates that the crossings excuse: one each, if it has any that wasn't earned.
-pub fn skipped_dates(trips: [Crossing], earned: Set<DayNumber>) -> Set<DayNumber> {
-  // A date that went by between leaving and arriving is excused, or the first such if there are
-  // more.
+pub fn skipped_dates(trips: [Crossing], earned: Set<DayNumber>, today: Int) -> Set<DayNumber> {
+  // A date that went by between leaving and arriving is excused once it's over, or the first such
+  // if there are more.
   claim every trip in trips {
     every date in trip.jump.left + 1..trip.jump.arrived {
-      if all_earned(earned, trip.jump.left + 1, date) { earned.has(date) or result.has(date) }
+      if date < today and all_earned(earned, trip.jump.left + 1, date) {
+        earned.has(date) or result.has(date)
+      }
     }
   }
 
   // Traveling excuses nothing else.
   claim result.size <= trips.size
-  claim every date in result { trips.any(trip => trip.journey.includes(date)) }
+  claim every date in result {
+    any trip in trips { trip.may_excuse(date, earned, result, today) }
+  }
 
   var skipped = Set<DayNumber>()
   for trip in trips {
-    if trip.date_to_skip(earned, skipped) is some(date) { skipped.add(date) }
+    if trip.date_to_skip(earned, skipped, today) is some(date) { skipped.add(date) }
   }
 
   skipped
+}
+
+// Whether the date is on this journey, and excusing it passes over none that has a better right.
+pub spec fn Crossing.may_excuse(
+  self,
+  date: Int,
+  earned: Set<DayNumber>,
+  skipped: Set<DayNumber>,
+  today: Int,
+) -> Bool {
+  @journey.includes(date) and (date < today or @journey.is_settled(earned, skipped, today))
+}
+
+// Whether each of its dates that's over is earned or skipped.
+pub spec fn Passage.is_settled(
+  self,
+  earned: Set<DayNumber>,
+  skipped: Set<DayNumber>,
+  today: Int,
+) -> Bool {
+  every date: DayNumber {
+    if @includes(date) and date < today { earned.has(date) or skipped.has(date) }
+  }
 }
 
 pub spec fn Passage.includes(self, date: Int) -> Bool {
@@ -156,26 +183,45 @@ pub spec fn all_earned(earned: Set<DayNumber>, from: Int, until: Int) -> Bool {
   }
 }
 
-fn Crossing.date_to_skip(self, earned: Set<DayNumber>, skipped: Set<DayNumber>) -> DayNumber? {
+// A date that isn't over can still be earned, so it comes after all those that are.
+fn Crossing.date_to_skip(
+  self,
+  earned: Set<DayNumber>,
+  skipped: Set<DayNumber>,
+  today: Int,
+) -> DayNumber? {
+  claim if result is some(date) { @may_excuse(date, earned, skipped, today) }
+  claim every date in @jump.left + 1..min(@jump.arrived, today) {
+    if all_earned(earned, @jump.left + 1, date) and needs_excuse(date, earned, skipped) {
+      result == date
+    }
+  }
+
+  @first_date_where(date => date < today and needs_excuse(date, earned, skipped))
+    else @first_date_where(date => needs_excuse(date, earned, skipped))
+}
+
+// Searches the journey's dates, in the order in which the jump would excuse them.
+fn Crossing.first_date_where(self, is_wanted: fn(DayNumber) -> Bool) -> DayNumber? {
   for date in @jump.left + 1..@jump.arrived {
-    if needs_excuse(date, earned, skipped) { return date }
+    if is_wanted(date) { return date }
   }
 
   // The rest of the journey is searched outward from the jump. So if midnight moves this skip into
   // the jump, it passes over no date that fell short, which the outlook relies on.
   for date in reverse @journey.left + 1..@jump.arrived {
-    if needs_excuse(date, earned, skipped) { return date }
+    if is_wanted(date) { return date }
   }
 
   for date in @journey.left + 1..@journey.arrived {
-    if needs_excuse(date, earned, skipped) { return date }
+    if is_wanted(date) { return date }
   }
 
   // The dates at either end are candidates too. Otherwise a song played on the plane would show
   // that its date was lived, and cost the listener a streak that silence would have kept.
-  [@journey.left, @journey.arrived].first_where(date => needs_excuse(date, earned, skipped))
+  [@journey.left, @journey.arrived].first_where(is_wanted)
 }
 
-fn needs_excuse(date: DayNumber, earned: Set<DayNumber>, skipped: Set<DayNumber>) -> Bool {
+pub fn needs_excuse(date: DayNumber, earned: Set<DayNumber>, skipped: Set<DayNumber>) -> Bool {
   not earned.has(date) and not skipped.has(date)
 }

@@ -70,8 +70,8 @@ test "a flight back home is no part of the journey" {
     == [direct(day("2027-01-04"), day("2027-01-05"))]
 }
 
-fn skipped_by(trips: [Crossing], earned: [DayNumber]) -> List<DayNumber> {
-  skipped_dates(trips, Set.of(earned)).keys().sorted()
+fn skipped_by(trips: [Crossing], earned: [DayNumber], today: Int = 10) -> List<DayNumber> {
+  skipped_dates(trips, Set.of(earned), today).keys().sorted()
 }
 
 test "a crossing skips a date in between, or else the first date, or else the last" {
@@ -90,6 +90,14 @@ test "a journey skips a date in its jump, or else the nearest before it, or else
   expect skipped_by([trip], [2, 3, 4]) == [5]
   expect skipped_by([trip], [2, 3, 4, 5]) == [1]
   expect skipped_by([trip], [1, 2, 3, 4, 5]) == [6]
+}
+
+test "a date that isn't over comes after all those that are, and then in the same order" {
+  trip = direct(1, 3)
+  expect skipped_by([trip], [], today: 1) == [2]
+  expect skipped_by([trip], [], today: 2) == [1]
+  expect skipped_by([trip], [1], today: 2) == [2]
+  expect skipped_by([trip], [], today: 3) == [2]
 }
 
 test "one crossing doesn't excuse a week of silence" {

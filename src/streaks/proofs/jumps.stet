@@ -55,3 +55,17 @@ proof fn skipped_days_are_counted(days: [Day], skipped: Set<DayNumber>) {
     skipped.keys(),
   )
 }
+
+proof fn days_skip_fairly(days: [Day], lived: Calendar, trips: [travel.Crossing]) {
+  require lived.skips_fairly(trips)
+  require every day in days {
+    (if day.status == :skipped { lived.skipped.has(day.date.day_number()) })
+      and if day.status is :covered | :missed { lived.mark(day.date.day_number()) == :missed }
+  }
+
+  claim skips_fairly(days, trips, lived.today)
+
+  prove every trip in trips {
+    if lived.misses_none_of(trip.journey) { costs_nothing(trip.journey, days) }
+  }
+}
