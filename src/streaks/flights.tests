@@ -1,6 +1,6 @@
 // Real flights, on either side of the smallest jump that skips a date.
-import ./helpers { at, play }
-import ./streaks { Play, Report, Rules, Status, TokenRules, report }
+import ./helpers { at, date, play }
+import ./streaks { Milestone, Play, Report, Rules, Status, TokenRules, report }
 
 const rules = Rules {
   daily_minimum_seconds: 600,
@@ -117,4 +117,50 @@ test "earning today in Almaty keeps the skip where it is, and missing it moves t
   midnight = report(rules, los_angeles_to_almaty(), at("2027-01-06T00:00:00+05:00"))
   expect statuses(midnight) == [:earned, :earned, :missed, :skipped, :open]
   expect midnight.current_streak == 0
+}
+
+const token_in_three = Rules {
+  ..rules,
+  tokens: TokenRules { days_per_token: 3, max_held: 2 },
+  milestones: [3],
+}
+
+test "the end of summer time in Sydney leaves the date in the air skipped" {
+  plays = [
+    play("2027-03-30T08:00:00-07:00", 600),
+    play("2027-03-31T23:45:00-07:00", 960),
+    play("2027-04-02T10:00:00+11:00", 600),
+  ]
+
+  now = at(each("2027-04-04T02:59:59+11:00", "2027-04-04T02:00:00+10:00"))
+  reported = report(token_in_three, plays, now)
+  expect statuses(reported) == [:earned, :earned, :skipped, :earned, :covered, :open]
+  expect reported.current_streak == 3
+  expect reported.milestones == [Milestone { days: 3, date: date("2027-04-02") }]
+}
+
+test "a hop from Sydney to Brisbane leaves the date in the air skipped" {
+  plays = [
+    play("2027-01-02T08:00:00-08:00", 600),
+    play("2027-01-03T23:45:00-08:00", 960),
+    play("2027-01-05T10:00:00+11:00", 600),
+    play("2027-01-07T10:00:00+10:00", 600),
+  ]
+
+  reported = report(token_in_three, plays, at("2027-01-07T12:00:00+10:00"))
+  expect statuses(reported) == [:earned, :earned, :skipped, :earned, :covered, :earned]
+  expect reported.current_streak == 4
+}
+
+test "a small change of clock before the flight leaves the date in the air skipped" {
+  plays = [
+    play("2027-01-02T08:00:00-08:00", 600),
+    play("2027-01-04T08:00:00-05:00", 600),
+    play("2027-01-05T21:00:00+13:00", 180),
+    play("2027-01-06T10:00:00+13:00", 600),
+  ]
+
+  reported = report(rules, plays, at("2027-01-06T12:00:00+13:00"))
+  expect statuses(reported) == [:earned, :missed, :earned, :skipped, :earned]
+  expect reported.current_streak == 2
 }
