@@ -143,7 +143,8 @@ pub fn report(rules: Rules, plays: [Play], now: ClockTime) -> Report {
   spec trips = travel.crossings(timeline.merge(plays, now.instant), now)
   claim result.days.count(day => day.status == :skipped) <= trips.size
 
-  // A date that isn't over is only skipped on a journey that has cost the listener nothing.
+  // The listener never pays for a date of a jump while its skip goes elsewhere, nor for a date of
+  // a journey while its skip goes to one that isn't over.
   claim skips_fairly(result.days, trips, now.date())
 
   // A skipped date costs nothing.

@@ -76,13 +76,16 @@ pub spec fn has_distant_clocks(plays: [Play], now: ClockTime) -> Bool {
   }
 }
 
-// Whether each skipped date is on some journey, and is over unless that journey costs nothing.
+// Whether each skipped date is on some journey, is one of its jump's own dates unless those cost
+// nothing, and is over unless the whole journey costs nothing.
 pub spec fn skips_fairly(days: [Day], trips: [travel.Crossing], today: Int) -> Bool {
   every day in days {
     date = day.date.day_number()
     if day.status == :skipped {
       any trip in trips {
-        trip.journey.includes(date) and (date < today or costs_nothing(trip.journey, days))
+        (trip.jump.includes(date)
+            or (trip.journey.includes(date) and costs_nothing(trip.jump, days)))
+          and (date < today or costs_nothing(trip.journey, days))
       }
     }
   }
