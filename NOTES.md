@@ -27,6 +27,7 @@
 12. I'm never shown a device on a date on which it played nothing.
 13. A jump never excuses a date that isn't over while an earlier date of its journey is missed or
     takes a token.
+14. A jump never reaches beyond its own dates while one of those is missed or takes a token.
 
 All of these hold across changes of the rules.
 
@@ -41,11 +42,13 @@ All of these hold across changes of the rules.
   or on a longer stop. That date then has to be earned like any other.
 - A late upload may take back a skip, or move overlapping seconds to another date, even if that
   costs a streak. Counting each second once, whatever order the plays arrive in, matters more.
-- Plays don't say just when a clock jumped. The skipped date is the first that wasn't earned among
-  the dates between the plays on either side of the jump. If the journey has more legs than it took
-  to make 9 hours, its other dates come next: the nearest before the jump, and then the nearest
-  after it. Or else it's the date of the play before the journey, or else that of the play after it.
-  The listener's clock now counts as a play after the last one.
+- Plays don't say just when a clock jumped. A jump excuses the first date that wasn't earned and
+  that no earlier jump excused. Its own dates come first: those between the plays on either side of
+  it, earliest first, then the date of the play before it, then that of the play after it. The
+  listener's clock now counts as a play after the last one.
+- If the journey has more legs than it took to make 9 hours, its other dates follow: the whole ones
+  before the jump, nearest first, then those after it, then the date of the play before the journey,
+  then that of the play after it.
 - But a date that isn't over yet, being today or later, comes after all those that are over.
 - So when a late upload earns the date that was taken as skipped, the skip moves to the next of
   those dates, if there still is one, and it's that date's token that comes back.

@@ -147,6 +147,9 @@ travel.stet. Neither call panics, short of running out of memory.
 - If the listener's clock jumps forward by 9 hours or more between one play and the next, or between
   their last play and now, the first whole date in between is earned or skipped once it's over. But
   if they change clocks again before they play anything, that skip can be lost.
+- A jump's own dates run from that of the play before it to that of the play after it. Any other
+  date is only skipped if it's on the journey of a jump none of whose own dates is missed or takes a
+  token.
 - A date that isn't over is only skipped on a journey none of whose dates is missed or takes a
   token.
 - A skipped date costs neither the streak nor a token.
@@ -154,8 +157,9 @@ travel.stet. Neither call panics, short of running out of memory.
   of clock counts for 9 hours at most, however large it is.
 - No date is skipped unless two of the listener's clocks are 9 hours or more apart.
 
-The rest of travel is only tested: which smaller changes add up to a jump, journeys with plays at
-their stopovers, jumps with no whole date in between, and that no other date is skipped.
+The rest of travel is only tested: which smaller changes add up to a jump, where a journey begins and
+ends, that a jump with no whole date in between excuses one, and the rest of the order in which
+dates are excused, which NOTES.md gives.
 
 **Late uploads, on any clocks**
 - `upload` gives the report that the plays would have given on time. If they bring a date that took

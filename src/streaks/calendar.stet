@@ -80,6 +80,10 @@ pub fn Calendar.new(spans: [Span], now: ClockTime, rules: Rules) -> Calendar {
     trip.journey.arrived == now.date() or (seconds.get(trip.journey.arrived) else 0) > 0
   }
 
+  prove every trip in trips {
+    trip.jump.arrived == now.date() or (seconds.get(trip.jump.arrived) else 0) > 0
+  }
+
   prove every date in skipped {
     date >= now.date() or any seen: DayNumber { seen <= date and (seconds.get(seen) else 0) > 0 }
   }
@@ -113,7 +117,8 @@ fn date_at_stake(
 pub spec fn Calendar.skips_fairly(self, trips: [Crossing]) -> Bool {
   every date in @skipped {
     any trip in trips {
-      trip.journey.includes(date) and (date < @today or @misses_none_of(trip.journey))
+      (trip.jump.includes(date) or (trip.journey.includes(date) and @misses_none_of(trip.jump)))
+        and (date < @today or @misses_none_of(trip.journey))
     }
   }
 }

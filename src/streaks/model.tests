@@ -109,6 +109,7 @@ fn dates_skipped(seen: [Sighting], earned: [Int], today: Int) -> List<Int> {
 
     on_the_way = dates_between(left, arrived)
     in_order = dates_between(seen[from].date(), seen[to].date())
+      + [seen[from].date(), seen[to].date()]
       + on_the_way.filter(date => date < seen[to].date()).reversed()
       + on_the_way
       + [left, arrived]

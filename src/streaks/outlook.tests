@@ -117,6 +117,21 @@ test "today is safe if midnight will bring it the skip from a later date" {
   expect_outlook_to_come_true(history)
 }
 
+test "a skipped today isn't safe if an earlier jump will take it at midnight" {
+  plays = [
+    play("2027-01-03T08:00:00-10:00", 600),
+    play("2027-01-04T08:00:00-10:00", 180),
+    play("2027-01-06T00:05:00+14:00", 180),
+    play("2027-01-05T01:00:00-10:00", 180),
+  ]
+
+  history = History { rules: no_tokens, plays, now: at("2027-01-05T23:00:00Z") }
+  report = history.report()
+  expect report.days.map(day => day.status) == [:earned, :skipped, :skipped, :open]
+  expect report.today.outlook == :streak_ends
+  expect_outlook_to_come_true(history)
+}
+
 // Random histories seldom move a skip at midnight, so this tries every short journey among three
 // clocks, after two days at home. The first set is two jumps wide. In the second, one step east is
 // too small for a jump and the other is just enough.

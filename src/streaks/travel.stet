@@ -69,10 +69,12 @@ pub fn crossings(spans: [Span], now: ClockTime) -> List<Crossing> {
   // Each crossing takes 9 hours of its own.
   claim result.size * 540 <= minutes_forward(spans, now, spans.size)
 
-  // A journey runs between dates on which the listener was seen.
+  // A journey runs between dates on which the listener was seen, and its jump ends on one.
   claim every trip in result {
     was_seen(trip.journey.left, spans, now) and was_seen(trip.journey.arrived, spans, now)
   }
+
+  claim every trip in result { was_seen(trip.jump.arrived, spans, now) }
 
   // `departures` are those since the latest jump, and `before_jump` those that led up to it.
   var found = List<Crossing>(), departures = List<Departure>(), before_jump = List<Departure>()
@@ -158,7 +160,8 @@ pub spec fn Crossing.may_excuse(
   skipped: Set<DayNumber>,
   today: Int,
 ) -> Bool {
-  @journey.includes(date) and (date < today or @journey.is_settled(earned, skipped, today))
+  (@jump.includes(date) or (@journey.includes(date) and @jump.is_settled(earned, skipped, today)))
+    and (date < today or @journey.is_settled(earned, skipped, today))
 }
 
 // Whether each of its dates that's over is earned or skipped.
@@ -207,6 +210,11 @@ fn Crossing.first_date_where(self, is_wanted: fn(DayNumber) -> Bool) -> DayNumbe
     if is_wanted(date) { return date }
   }
 
+  // The dates at either end are the jump's own too. Otherwise a song played on the plane would show
+  // that its date was lived, and cost the listener a streak that silence would have kept.
+  if is_wanted(@jump.left) { return @jump.left }
+  if is_wanted(@jump.arrived) { return @jump.arrived }
+
   // The rest of the journey is searched outward from the jump. So if midnight moves this skip into
   // the jump, it passes over no date that fell short, which the outlook relies on.
   for date in reverse @journey.left + 1..@jump.arrived {
@@ -217,8 +225,6 @@ fn Crossing.first_date_where(self, is_wanted: fn(DayNumber) -> Bool) -> DayNumbe
     if is_wanted(date) { return date }
   }
 
-  // The dates at either end are candidates too. Otherwise a song played on the plane would show
-  // that its date was lived, and cost the listener a streak that silence would have kept.
   [@journey.left, @journey.arrived].first_where(is_wanted)
 }
 

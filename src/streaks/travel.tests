@@ -82,14 +82,17 @@ test "a crossing skips a date in between, or else the first date, or else the la
   expect skipped_by([trip], [1, 2, 3]).is_empty()
 }
 
-test "a journey skips a date in its jump, or else the nearest before it, or else after it" {
-  trip = Crossing { ..direct(3, 5), journey: Passage { left: 1, arrived: 6 } }
-  expect skipped_by([trip], []) == [4]
-  expect skipped_by([trip], [4]) == [3]
-  expect skipped_by([trip], [3, 4]) == [2]
-  expect skipped_by([trip], [2, 3, 4]) == [5]
-  expect skipped_by([trip], [2, 3, 4, 5]) == [1]
-  expect skipped_by([trip], [1, 2, 3, 4, 5]) == [6]
+test "a journey skips one of its jump's own dates, or else the nearest before, or else after" {
+  trip = Crossing { ..direct(3, 6), journey: Passage { left: 0, arrived: 9 } }
+  in_order: List<DayNumber> = [4, 5, 3, 6, 2, 1, 7, 8, 0, 9]
+  for i, date in in_order { expect skipped_by([trip], in_order[..i]) == [date] }
+}
+
+test "a jump's own date that isn't over comes after the journey's that are" {
+  trip = Crossing { ..direct(3, 4), journey: Passage { left: 1, arrived: 4 } }
+  expect skipped_by([trip], [3], today: 4) == [2]
+  expect skipped_by([trip], [2, 3], today: 4) == [1]
+  expect skipped_by([trip], [3], today: 5) == [4]
 }
 
 test "a date that isn't over comes after all those that are, and then in the same order" {
