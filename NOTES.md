@@ -38,7 +38,7 @@ All of these hold across changes of the rules.
   to another date.
 - The legs of a journey add up to one jump, as long as the plays at its stopovers fit in 24 hours.
   Each time that they add up to 9 hours afresh, it's another jump.
-- A late play can show that a date which looked skipped was really spent at home, at the destination
+- A late play can make a date that was skipped look as if it was spent at home, at the destination
   or on a longer stop. That date then has to be earned like any other.
 - A late upload may take back a skip, or move overlapping seconds to another date, even if that
   costs a streak. Counting each second once, whatever order the plays arrive in, matters more.

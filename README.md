@@ -94,6 +94,18 @@ Plays can't show who was really in the air, so the limit of 9 hours is one simpl
 both ways. Los Angeles to Paris excuses a date that may have been lived. Paris to Sydney in July, a
 jump of 8 hours, excuses none.
 
+**A play on the way can cost a skip,** and so a token or the streak, where silence would have kept
+it. Plays can't tell these from a date that was spent on the ground:
+
+- **A play on the home clock,** whether at a stopover or on the plane, looks like staying at home.
+  A date before that play's can then be missed.
+- **A play on the destination's clock,** whether at a stopover or on the plane, looks like having
+  arrived. A date after that play's can then be missed.
+- **Plays at stopovers that span more than 24 hours** look like a stay, and split the journey in
+  two. A part that's less than 9 hours forward excuses nothing.
+
+Any play on the way can also move the skip to another date of the journey.
+
 Every play's offset and length are trusted, so the service should do two things first:
 
 - **Put the listener's own offset on each play,** where it knows it, in place of the device's.
@@ -198,7 +210,8 @@ After one such trip, however long ago, these two are only tested.
   journey among three clocks. The order of plays, and sending them twice, change nothing in a
   report.
 - A simulated traveler who listens on every date that they live through never misses one, even as
-  they land. Listening at one stopover, or at several along the way, never leaves more dates missed
-  than silence would.
+  they land.
+- On a single journey, plays at stopovers leave no more dates missed than silence would, if they fit
+  in 24 hours, overlap no other play, and are on neither the home clock nor the destination's.
 - Reading times, and the command's input, output and errors. Its largest inputs are a million plays,
   a million devices, a history of 10,000 years, and 200,000 changes.

@@ -1,7 +1,8 @@
 // Compares a journey with the same one made in silence. It knows nothing of how jumps are found.
 import random
+import ./helpers { at, play }
 import ./histories { History, day_length, hour, odd_offsets, on_the_hour, one_of }
-import ./streaks { ClockTime, Play, Rules, TokenRules }
+import ./streaks { ClockTime, Play, Rules, Status, TokenRules }
 
 const rules = Rules {
   daily_minimum_seconds: 600,
@@ -46,17 +47,21 @@ fn random_journey(edit rng: random.Rng) -> (History, List<Play>) {
   (History { rules, plays, now: landed }, on_the_way)
 }
 
+fn History.plus(self, plays: [Play]) -> History { History { ..self, plays: @plays + plays } }
+
+fn History.statuses(self) -> List<Status> { @report().days.map(day => day.status) }
+
+fn History.count(self, wanted: Status) -> Int { @statuses().count(status => status == wanted) }
+
 fn expect_no_worse_for(on_the_way: [Play], silent: History) {
-  days = History { ..silent, plays: silent.plays + on_the_way }.report().days
-  expect days.count(day => day.status == :missed)
-    <= silent.report().days.count(day => day.status == :missed)
+  expect silent.plus(on_the_way).count(:missed) <= silent.count(:missed)
 
   // Nor is a traveler let off more than a date for each 9 hours that their clock went forward.
   jump = silent.now.offset - silent.plays[0].start.offset
-  expect days.count(day => day.status == :skipped) <= jump / 540
+  expect silent.plus(on_the_way).count(:skipped) <= jump / 540
 }
 
-test "listening at stopovers never leaves more dates missed than silence would" (seed: u32) {
+test "a day of stopovers on other clocks leaves no more dates missed than silence" (seed: u32) {
   var rng = random.new(seed)
   for _ in 0..10 {
     (landed, on_the_way) = random_journey(edit rng)
@@ -81,4 +86,54 @@ test "a song on a clock ahead of the destination leaves no more dates missed tha
 
   song = Play { start: on_the_hour(stopover, stop), seconds: each(180, 600) }
   expect_no_worse_for([song], History { rules, plays, now: on_the_hour(stopover + 2, away) })
+}
+
+test "stopovers whose clocks repeat or go back leave no more dates missed either" (seed: u32) {
+  var rng = random.new(seed)
+  for _ in 0..10 {
+    (landed, in_order) = random_journey(edit rng)
+    ends = [landed.plays[0].start.offset, landed.now.offset]
+    others = clocks.filter(offset => ends.all(end => end != offset))
+    on_the_way = in_order.map(heard => Play {
+      ..heard,
+      start: ClockTime { ..heard.start, offset: one_of(edit rng, others) },
+    })
+
+    expect landed.plus(on_the_way).count(:missed) <= landed.count(:missed)
+  }
+}
+
+// The rest are the plays on the way that README.md says can cost a skip.
+test "a song on the home clock can cost the skip" {
+  plays = [
+    play("2027-01-01T08:00:00-08:00", 600),
+    play("2027-01-02T08:00:00-08:00", 600),
+    play("2027-01-04T22:00:00+01:00", 600),
+  ]
+
+  silent = History { rules, plays, now: at("2027-01-04T23:00:00+01:00") }
+  expect silent.statuses() == [:earned, :earned, :skipped, :earned]
+  expect silent.report().current_streak == 3
+
+  with_song = silent.plus([play("2027-01-04T00:15:00-08:00", 180)])
+  expect with_song.statuses() == [:earned, :earned, :missed, :earned]
+  expect with_song.report().current_streak == 1
+}
+
+test "a song on the destination's clock can cost the skip" {
+  plays = [play("2027-01-02T08:00:00Z", 600), play("2027-01-04T08:00:00+09:00", 600)]
+  silent = History { rules, plays, now: at("2027-01-04T12:00:00+09:00") }
+  expect silent.statuses() == [:earned, :skipped, :earned]
+  expect silent.plus([play("2027-01-02T23:30:00+09:00", 180)]).statuses()
+    == [:earned, :missed, :earned]
+}
+
+test "songs at stopovers that span more than 24 hours can cost the skip" {
+  plays = [play("2027-01-02T08:00:00Z", 600)]
+  silent = History { rules, plays, now: at("2027-01-04T20:00:00+11:00") }
+  expect silent.statuses() == [:earned, :skipped, :open]
+
+  (seconds, status) = each((60, Status.skipped), (61, Status.missed))
+  songs = [play("2027-01-02T21:00:00+04:00", 180), play("2027-01-03T20:59:00+04:00", seconds)]
+  expect silent.plus(songs).statuses() == [:earned, status, :open]
 }
