@@ -106,13 +106,17 @@ it. Plays can't tell these from a date that was spent on the ground:
 
 Any play on the way can also move the skip to another date of the journey.
 
-Every play's offset and length are trusted, so the service should do two things first:
+Every play's offset and length are trusted, so the service should do three things first:
 
 - **Put the listener's own offset on each play,** where it knows it, in place of the device's.
   Otherwise an offline player left on home time can hide a trip, so that the skipped date ends a
   streak. And switching between two clocks 9 hours or more apart looks like travel, so that two
   seconds a day can keep a streak forever.
 - **End plays that a device never stopped.** Otherwise such a play earns every date that it covers.
+- **Split a play where its clock changes,** and give each part its own offset. A play carries only
+  the clock that it began on, so otherwise its seconds can go to the wrong date. In Santiago, where
+  summer time ends at midnight, ten minutes from 23:55 end at 23:05 on the same date. Sent as one
+  play, half of them go to the next date, and the first can be missed.
 
 ## What's proved
 

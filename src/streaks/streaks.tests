@@ -55,6 +55,19 @@ test "two devices at once don't earn a day in half the time" {
   expect report(rules, plays, at("2027-01-07T20:00:00Z")).today.seconds_needed == 300
 }
 
+test "a play keeps the clock that it began on, unless it's split where summer time ends" {
+  friday = play("2027-04-02T08:00:00-03:00", 600)
+  now = at("2027-04-04T12:00:00-04:00")
+  whole = report(rules, [friday, play("2027-04-03T23:55:00-03:00", 600)], now)
+  expect whole.days.map(day => (day.status, day.seconds))
+    == [(:earned, 600), (:missed, 300), (:open, 300)]
+
+  halves = [play("2027-04-03T23:55:00-03:00", 300), play("2027-04-03T23:00:00-04:00", 300)]
+  split = report(rules, [friday] + halves, now)
+  expect statuses(split) == [:earned, :earned, :open]
+  expect split.current_streak == 2
+}
+
 test "a date skipped on the way to Sydney neither breaks the streak nor takes a token" {
   plays = daily([1, 2, 3, 4]) + [play("2027-01-06T10:00:00+11:00", 600)]
   reported = report(rules, plays, at("2027-01-06T12:00:00+11:00"))
