@@ -1,6 +1,6 @@
 // These tests run the real main on a simulated machine.
 import tasks
-import server/scenarios { CommandResult, run_command, start_command }
+import server/scenarios { CommandResult, run_command, start_command, write_file }
 
 const valid = """
   \{
@@ -294,5 +294,36 @@ test "a line break in a device's name is replaced in text, and kept in JSON" wit
     expect first_day("--days", plays)
       == "  earned          10m  streak 1, tokens 1  (a\u{FFFD}b 10m)\n"
     expect first_day("--json", plays).contains(`"devices":[{"name":"a\nb","seconds":600}]`)
+  })
+}
+
+// A second listener, whose first play has a device with these bytes between its quotes.
+fn with_second_device(name: [u8]) -> List<u8> {
+  concat([
+    `{"rules": {"daily_minimum_seconds": 600, "tokens": {"days_per_token": 7, "max_held": 2}},`,
+    `"listeners": [{"name": "Ann", "now": "2027-01-07T12:00:00Z", "plays": []},`,
+    `{"name": "Bo", "now": "2027-01-07T12:00:00Z", "plays": [`,
+    `{"start": "2027-01-07T08:00:00Z", "seconds": 600, "device": "`,
+    name,
+    `"}]}]}`,
+  ])
+}
+
+test "a name that's cut in the middle of an emoji is refused by its byte" with scenarios {
+  with_tool(() => {
+    write_file("in", with_second_device(`Bo \ud83c`))
+    expect run_command("in") == CommandResult {
+      exit_code: 1,
+      stderr: "streaks: has half of a surrogate pair at byte 283\n",
+    }
+
+    write_file("in", with_second_device(concat(["Bo ", [0xF0, 0x9F]])))
+    expect run_command("in") == CommandResult {
+      exit_code: 1,
+      stderr: "streaks: must be JSON in UTF-8, but has a broken character at byte 283\n",
+    }
+
+    write_file("in", with_second_device(`Bo \ud83c\udfa7`))
+    expect run_command("in --days").stdout.ends_with("(Bo 🎧 10m)\n")
   })
 }
