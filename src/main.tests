@@ -327,3 +327,39 @@ test "a name that's cut in the middle of an emoji is refused by its byte" with s
     expect run_command("in --days").stdout.ends_with("(Bo 🎧 10m)\n")
   })
 }
+
+// These are valid inside a JSON string, though some look like half of a pair.
+table Whole     | written: Str {
+  letter        | "é"
+  emoji         | "🎧"
+  escaped_emoji | `\uD83C\udfa7`
+  below_halves  | `\ud7ff`
+  above_halves  | `\ue000`
+  quote         | `\"`
+  backslash     | `\\`
+  digits        | "ud83c"
+}
+
+fn broken_characters() -> List<List<u8>> {
+  halves = [`\ud800`, `\uDBFF`, `\udc00`, `\udfff`].map(half => copy half.bytes)
+  halves + [[0xF0, 0x9F], [0x80], [0xED, 0xA0, 0xBC]]
+}
+
+fn refusal(input: [u8]) -> Text? {
+  _ = request.parse(input) catch e { return "{e}" }
+  none
+}
+
+test "the first broken text is found in any string" (before: List<Whole>, after: Whole) {
+  input = each("", "\u{FEFF}") + with_changes([`{"from": "2027-01-06", "milestones": [1]}`])
+  quotes = List.filled_by(input.size, i => i).filter(i => input[i] == '"')
+  for pair in quotes.chunks(2) {
+    start = input[..pair[0] + 1] + before.map(piece => piece.written).join("")
+    for first in broken_characters() {
+      for second in broken_characters() + [[]] {
+        broken = concat([start, first, after.written, second, input[pair[0] + 1..]])
+        expect refusal(broken) is some(message) and message.ends_with(" at byte {start.size}")
+      }
+    }
+  }
+}
