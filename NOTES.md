@@ -71,6 +71,8 @@ All of these hold across changes of the rules.
 - Seconds after `now` don't count yet. A play of no seconds is ignored, and so is its clock.
 - Fractions of a second in a time are dropped.
 - A time has to be at least a day inside the years 0 to 9999, so that it has a date on every clock.
+- If the input has broken text and another mistake too, the error is about the broken text, unless
+  a syntax error is found first.
 
 ## Devices
 - Names are compared exactly. A play with no name, or an empty one, goes under `unknown`, together

@@ -30,6 +30,11 @@ listener's clock offset. `--json` prints a line of JSON for each listener. It ex
 mistake in the input, 2 for a wrong option or a file that can't be read, 3 if output was lost, and
 141 if the reader of its output went away.
 
+Text that's cut in the middle of a character, such as half an emoji, is a mistake in the input, so
+no report is printed. The error gives the byte where the first such text is, counting from 0:
+
+    streaks: has half of a surrogate pair at byte 283
+
 ## Devices
 
 Each date lists the devices that its total came from, with the most seconds first. A play that names

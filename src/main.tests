@@ -363,3 +363,11 @@ test "the first broken text is found in any string" (before: List<Whole>, after:
     }
   }
 }
+
+test "half of a pair is named before a wrong value, but not before a syntax error" {
+  broken = valid.replace("phone", `\ud83c`)
+  at = valid.find_bytes("phone") else panic("a play has that device")
+  expect refusal(broken) == "has half of a surrogate pair at byte {at}"
+  expect refusal(broken.replace("600", "-60")) == refusal(broken)
+  expect refusal(`{"rules": \ud83c}`) == "must be JSON, but has a syntax error at byte 10"
+}

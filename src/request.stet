@@ -1,6 +1,7 @@
 // The command's input: one JSON document with the service's rules and each listener's plays.
 import json { Json }
 import time { Date }
+import ./broken_text
 import ./streaks/streaks {
   Change, Changes, ClockTime, Length, Minimum, Play, Rules, TokenRules, Upload,
 }
@@ -40,7 +41,13 @@ pub NoSuchDate is Shown {
 
 // Unknown names are refused, since a misspelled `late_plays` would otherwise lose someone a streak.
 pub fn parse(source: [u8]) -> Request {
-  Document { rules, listeners } = json.decode_strict<Document>(source)
+  Document { rules, listeners } = json.decode_strict<Document>(source) catch e {
+    // After a syntax error, there's no telling which bytes are in a string.
+    is_syntax_error = e.cause == :not_json and e.offset is not none
+    if not is_syntax_error and broken_text.first_in(source) is some(broken) { fail broken }
+    fail e
+  }
+
   Request { rules: rules.checked(), listeners }
 }
 
