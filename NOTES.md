@@ -1,12 +1,5 @@
 # Notes
 
-## Open question
-- **Which device is shown for seconds that two played at once?** The ticket asks for each device's
-  own seconds, and also that they add up to the date's total, which counts a shared second once.
-  Both can't hold for an overlap. For now one device gets the second, as "Devices" says below. So a
-  watch that only played while the phone was already playing isn't listed at all. Should support
-  see such a device too, say with a second figure for its shared seconds?
-
 ## Rules that must always hold
 1. Seconds that I play on two devices at once count only once, and no second that I play is lost.
 2. A date that I skipped by a jump of 9 hours or more never breaks my streak or costs me a token,
