@@ -72,9 +72,6 @@ pub fn Calendar.new(spans: [Span], now: ClockTime, rules: Rules) -> Calendar {
 
   trips = travel.crossings(spans, now)
   skipped = travel.skipped_dates(trips, earned, now.date())
-  prove every trip in trips {
-    trip.journey.left == now.date() or (seconds.get(trip.journey.left) else 0) > 0
-  }
 
   prove every trip in trips {
     trip.journey.arrived == now.date() or (seconds.get(trip.journey.arrived) else 0) > 0

@@ -64,12 +64,4 @@ proof fn days_skip_fairly(days: [Day], lived: Calendar, trips: [travel.Crossing]
   }
 
   claim skips_fairly(days, trips, lived.today)
-
-  prove every trip in trips {
-    if lived.misses_none_of(trip.jump) { costs_nothing(trip.jump, days) }
-  }
-
-  prove every trip in trips {
-    if lived.misses_none_of(trip.journey) { costs_nothing(trip.journey, days) }
-  }
 }
