@@ -46,7 +46,9 @@ pub fn Calendar.new(spans: [Span], now: ClockTime, rules: Rules) -> Calendar {
 
   // The date at stake is among those that count so far. Without a jump, it can only be today.
   claim if result.at_stake is some(due) and due != result.today {
-    due < result.today and any date: DayNumber { date <= due and result.seconds_on(date) > 0 }
+    due < result.today
+      and result.skipped.has(due)
+      and any date: DayNumber { date <= due and result.seconds_on(date) > 0 }
   }
 
   claim if not travel.has_distant_clocks(spans, now) {
@@ -98,6 +100,8 @@ fn date_at_stake(
   earned: Set<DayNumber>,
   skipped: Set<DayNumber>,
 ) -> DayNumber? {
+  claim if result is some(date) and date != now.date() { skipped.has(date) and date < now.date() }
+
   // Until a traveler plays something on their new clock, each midnight makes their journey look a
   // date longer.
   tonight = if spans.last()?.offset != now.offset and now.midnight() is some(midnight) {
