@@ -57,7 +57,8 @@ All of these hold across changes of the rules.
   both streaks can drop for a while, and a milestone can vanish and come back.
 - Midnight can move a skip to the date that has just ended, and the outlook allows for that. If the
   skip comes from an earlier date, the outlook goes by the streak and the tokens that the listener
-  had then. If it comes from a later date, today is safe.
+  had then. If it comes from a later date, today is safe. That date is then open again, and any
+  earned date after it waits.
 - The time left goes by the offset that the listener has now. So in the hours before summer time
   begins it's an hour too long.
 - Every play's offset and length are trusted.

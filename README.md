@@ -215,9 +215,9 @@ After one such trip, however long ago, these two are only tested.
   rules, and without.
 - A change moves no earlier skip, unless it sets the minimum and a journey has dates on both sides
   of it.
-- With clocks 9 hours or more apart, the outlook comes true, on those histories and on every short
-  journey among three clocks. The order of plays, and sending them twice, change nothing in a
-  report.
+- With clocks 9 hours or more apart, the outlook comes true, on those histories, on every short
+  journey among three clocks, and after many quick changes of clock. The order of plays, and sending
+  them twice, change nothing in a report.
 - A simulated traveler who listens on every date that they live through never misses one, even as
   they land.
 - On a single journey, plays at stopovers leave no more dates missed than silence would, if they fit

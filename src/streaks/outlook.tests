@@ -132,6 +132,25 @@ test "a skipped today isn't safe if an earlier jump will take it at midnight" {
   expect_outlook_to_come_true(history)
 }
 
+test "a safe midnight can reopen tomorrow, so that a later earned date has to wait" {
+  plays = [
+    play("2027-01-03T08:00:00-10:00", 600),
+    play("2027-01-04T01:00:00-10:00", 60),
+    play("2027-01-06T00:00:00+14:00", 600),
+    play("2027-01-04T13:20:00-21:00", 60),  // No real clock is this far behind.
+    play("2027-01-04T23:30:00-11:00", 60),
+  ]
+
+  history = History { rules: no_tokens, plays, now: at("2027-01-04T23:40:00-11:00") }
+  report = history.report()
+  expect report.days.map(day => day.status) == [:earned, :skipped, :skipped, :earned]
+  expect report.today.outlook == :safe
+
+  midnight = history.later(report.today.seconds_left)
+  expect midnight.report().days.map(day => day.status) == [:earned, :skipped, :open]
+  expect midnight.after_playing(600).report().current_streak == 3
+}
+
 // Random histories seldom move a skip at midnight, so this tries every short journey among three
 // clocks, after two days at home. The first set is two jumps wide. In the second, one step east is
 // too small for a jump and the other is just enough.
