@@ -178,8 +178,8 @@ travel.stet. Neither call panics, short of running out of memory.
   of clock counts for 9 hours at most, however large it is.
 - No date is skipped unless two of the listener's clocks are 9 hours or more apart.
 
-The rest of travel is only tested: which smaller changes add up to a jump, where a journey begins and
-ends, that a jump with no whole date in between excuses one, and the rest of the order in which
+The rest of travel is only tested: which smaller changes add up to a jump, where a journey begins
+and ends, that a jump with no whole date in between excuses one, and the rest of the order in which
 dates are excused, which NOTES.md gives.
 
 **Late uploads, on any clocks**
