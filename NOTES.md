@@ -3,7 +3,9 @@
 ## Rules that must always hold
 1. Seconds that I play on two devices at once count only once, and no second that I play is lost.
 2. A date that I skipped by a jump of 9 hours or more never breaks my streak or costs me a token,
-   even before I've played anything on the new clock.
+   even before I've played anything on the new clock. But the jump has to show in my plays or on my
+   clock now. So I can lose the skip by changing clocks again before I play, or by one of the plays
+   on the way that README.md lists.
 3. When a late upload proves that I earned a day, I get back any token spent on that day.
 4. Turning a day into an earned one, with the others as they were, never leaves me with a shorter
    streak or fewer tokens.
@@ -11,7 +13,8 @@
 6. It makes no difference in what order my plays arrive, or how many times.
 7. What I'm told about today comes true, if nothing is still playing and my clock doesn't change:
    midnight brings what the outlook said if I play nothing more, and playing the seconds needed in
-   the time left earns the day.
+   the time left earns the day. A safe midnight may still reopen a later date by taking its skip,
+   and any earned date after that one then has to wait.
 8. One jump excuses one date at most.
 9. If no two of my clocks are 9 hours or more apart, none of my dates is skipped.
 10. A change of the rules never alters my status, streak, tokens or milestones on any date before
