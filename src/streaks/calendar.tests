@@ -1,13 +1,7 @@
-import ./helpers { at, day, span }
-import ./rulebook { TokenRules }
-
-const ten_minutes = Rules {
-  daily_minimum_seconds: 600,
-  tokens: TokenRules { days_per_token: 7, max_held: 2 },
-}
+import ./helpers { at, day, span, token_a_week }
 
 fn marks(spans: [Span], now: Str) -> List<Mark> {
-  calendar = Calendar(spans, at(now), ten_minutes)
+  calendar = Calendar(spans, at(now), token_a_week)
   calendar.dates().map(date => calendar.mark(date))
 }
 
@@ -18,7 +12,7 @@ test "a date is earned by exactly the minimum, and missed by a second less" {
 }
 
 test "a listener with no plays has only today" {
-  expect Calendar([], at("2027-01-07T12:00:00Z"), ten_minutes).dates() == [day("2027-01-07")]
+  expect Calendar([], at("2027-01-07T12:00:00Z"), token_a_week).dates() == [day("2027-01-07")]
 }
 
 test "the date spent flying to Sydney is skipped, even with a song on the plane" {

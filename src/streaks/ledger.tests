@@ -1,7 +1,7 @@
-const rules = TokenRules { days_per_token: 3, max_held: 2 }
+import ./helpers { no_tokens, token_in_three }
 
 // Each character is a date: x is earned, - is missed, > is skipped and ? is open.
-fn standing_after(dates: Str, token_rules: TokenRules = rules) -> Standing {
+fn standing_after(dates: Str, rules: Rules = token_in_three) -> Standing {
   marks = dates.bytes.map(symbol => match symbol {
     'x' => Mark.earned
     '-' => Mark.missed
@@ -9,7 +9,7 @@ fn standing_after(dates: Str, token_rules: TokenRules = rules) -> Standing {
     else => Mark.open
   })
 
-  replay(marks, 0, Rules { daily_minimum_seconds: 600, tokens: token_rules })[marks.size]
+  replay(marks, 0, rules)[marks.size]
 }
 
 test "every third earned day brings a token" {
@@ -37,6 +37,5 @@ test "progress waits while the listener is full" {
 }
 
 test "a service can do without tokens" {
-  expect standing_after("xxx-", TokenRules { days_per_token: 1, max_held: 0 })
-    == Standing { longest: 3 }
+  expect standing_after("xxx-", no_tokens) == Standing { longest: 3 }
 }

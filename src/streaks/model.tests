@@ -2,6 +2,7 @@
 // of the library's code.
 import random
 import time { Date }
+import ./helpers { no_tokens }
 import ./histories {
   Grain, History, day_length, each_history, hour, next_midnight, odd_offsets, on_the_hour, one_of,
   random_history, zones,
@@ -345,11 +346,7 @@ test "someone who listens on every date that they live through never misses one"
     Play { start: ClockTime { instant: chosen.start, offset: chosen.offset }, seconds: hour }
   })
 
-  rules = Rules {
-    daily_minimum_seconds: hour,
-    tokens: TokenRules { days_per_token: 1, max_held: 0 },
-  }
-
+  rules = Rules { ..no_tokens, daily_minimum_seconds: hour }
   expect streaks.report(rules, plays, on_the_hour(600, zone)).current_streak == lived.size
 }
 
@@ -359,7 +356,7 @@ test "someone who listens on every date that they live through never misses one"
 test "someone who has just landed hasn't missed a date in the air" (seed: u32) {
   var rng = random.new(seed), plays = List<Play>(), lived = Set<Int>()
   var instant = 0, offset = 0
-  rules = Rules { daily_minimum_seconds: 60, tokens: TokenRules { days_per_token: 1, max_held: 0 } }
+  rules = Rules { ..no_tokens, daily_minimum_seconds: 60 }
   for _ in 0..8 {
     takeoff = instant + 3 * day_length + rng.below(24 * 60) * 60
     while instant < takeoff {

@@ -1,13 +1,8 @@
 // Checks what a report says about today against the reports that come after it.
 import random
-import ./helpers { at, play }
+import ./helpers { at, daily, no_tokens, play, statuses, token_every }
 import ./histories { History, each_history, hour, odd_offsets, one_of }
-import ./streaks { ClockTime, Outlook, Play, Report, Rules, TokenRules }
-
-const no_tokens = Rules {
-  daily_minimum_seconds: 600,
-  tokens: TokenRules { days_per_token: 1, max_held: 0 },
-}
+import ./streaks { ClockTime, Outlook, Play, Report }
 
 // Cuts off whatever would still be playing, or hasn't begun.
 fn History.stopped(self) -> History {
@@ -82,17 +77,20 @@ test "playing the seconds needed earns the day, and a second less doesn't" (seed
 // Auckland, back into January 3 in Honolulu, and on to Auckland again. Once January 5 has gone by
 // in silence it's the date that was skipped, and January 3 falls due in its place.
 fn there_and_back(earned_first: [Int], days_per_token: Int) -> History {
-  plays = earned_first.map(day => play("2027-01-0{day}T12:00:00+13:00", 600))
+  plays = daily(earned_first, "12:00:00+13:00")
     + [play("2027-01-04T01:00:00+13:00", 600), play("2027-01-03T12:00:00-10:00", 180)]
-  rules = Rules { daily_minimum_seconds: 600, tokens: TokenRules { days_per_token, max_held: 1 } }
-  History { rules, plays, now: at("2027-01-05T15:00:00+13:00") }
+  History {
+    rules: token_every(days_per_token, max_held: 1),
+    plays,
+    now: at("2027-01-05T15:00:00+13:00"),
+  }
 }
 
 test "the outlook doesn't count on a token that came after the date that falls due" {
   (days_per_token, outlook) = each((2, Outlook.spends_token), (3, Outlook.streak_ends))
   history = there_and_back([1, 2], days_per_token)
   report = history.report()
-  expect report.days.map(day => day.status) == [:earned, :earned, :skipped, :earned, :open]
+  expect statuses(report) == [:earned, :earned, :skipped, :earned, :open]
   expect (report.tokens, report.today.outlook) == (1, outlook)
   expect_outlook_to_come_true(history)
 }
@@ -112,7 +110,7 @@ test "today is safe if midnight will bring it the skip from a later date" {
 
   history = History { rules: no_tokens, plays, now: at("2027-01-04T23:30:00-11:00") }
   report = history.report()
-  expect report.days.map(day => day.status) == [:earned, :open]
+  expect statuses(report) == [:earned, :open]
   expect report.today.outlook == :safe
   expect_outlook_to_come_true(history)
 }
@@ -127,7 +125,7 @@ test "a skipped today isn't safe if an earlier jump will take it at midnight" {
 
   history = History { rules: no_tokens, plays, now: at("2027-01-05T23:00:00Z") }
   report = history.report()
-  expect report.days.map(day => day.status) == [:earned, :skipped, :skipped, :open]
+  expect statuses(report) == [:earned, :skipped, :skipped, :open]
   expect report.today.outlook == :streak_ends
   expect_outlook_to_come_true(history)
 }
@@ -143,11 +141,11 @@ test "a safe midnight can reopen tomorrow, so that a later earned date has to wa
 
   history = History { rules: no_tokens, plays, now: at("2027-01-04T23:40:00-11:00") }
   report = history.report()
-  expect report.days.map(day => day.status) == [:earned, :skipped, :skipped, :earned]
+  expect statuses(report) == [:earned, :skipped, :skipped, :earned]
   expect report.today.outlook == :safe
 
   midnight = history.later(report.today.seconds_left)
-  expect midnight.report().days.map(day => day.status) == [:earned, :skipped, :open]
+  expect statuses(midnight.report()) == [:earned, :skipped, :open]
   expect midnight.after_playing(600).report().current_streak == 3
 }
 
@@ -156,7 +154,7 @@ test "a safe midnight can reopen tomorrow, so that a later earned date has to wa
 // too small for a jump and the other is just enough.
 test "the outlook comes true on every short journey" {
   (west, middle) = each((-600, 60), (-240, 240))
-  var plays = [1, 2].map(day => play("2027-01-0{day}T20:00:00+13:00", 600))
+  var plays = daily([1, 2], "20:00:00+13:00")
   var instant = plays[1].start.instant
   for _ in 0..2 {
     instant += each(5, 17, 29) * hour
@@ -165,12 +163,8 @@ test "the outlook comes true on every short journey" {
   }
 
   now = ClockTime { instant: instant + each(5, 17, 41) * hour, offset: each(west, middle, 780) }
-  tokens = TokenRules { days_per_token: each(1, 3), max_held: 1 }
-  expect_outlook_to_come_true(History {
-    rules: Rules { daily_minimum_seconds: 600, tokens },
-    plays,
-    now,
-  })
+  rules = token_every(each(1, 3), max_held: 1)
+  expect_outlook_to_come_true(History { rules, plays, now })
 }
 
 // Several jumps share their dates here, and the listener has often been in tomorrow already.
@@ -189,7 +183,7 @@ test "the outlook comes true after many quick changes of clock" (seed: u32) {
       now = ClockTime { instant: now.instant + pause, offset: one_of(edit rng, odd_offsets) }
     }
 
-    tokens = TokenRules { days_per_token: 1 + rng.below(3), max_held: rng.below(3) }
-    expect_outlook_to_come_true(History { rules: Rules { ..no_tokens, tokens }, plays, now })
+    rules = token_every(1 + rng.below(3), max_held: rng.below(3))
+    expect_outlook_to_come_true(History { rules, plays, now })
   }
 }

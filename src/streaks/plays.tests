@@ -1,42 +1,53 @@
-fn play(start: Instant, seconds: Seconds, offset: Offset = 0, device: Str? = none) -> Play {
-  Play { start: ClockTime { instant: start, offset }, seconds, device }
-}
+import ./helpers { at, play, span }
 
-fn span(start: Instant, end: Instant, offset: Offset = 0, device: Str = "unknown") -> Span {
-  Span { start, end, offset, device }
-}
+const noon = "2027-01-07T12:00:00Z"
+const evening = at("2027-01-07T18:00:00Z").instant
+
+// These are the same instant as `noon`.
+const noon_to_the_east = "2027-01-07T13:00:00+01:00"
+const noon_to_the_west = "2027-01-07T11:00:00-01:00"
 
 test "seconds on two devices at once count once" {
-  expect merge([play(50, 100), play(0, 100)], 999) == [span(0, 100), span(100, 150)]
-  expect merge([play(0, 100), play(0, 100), play(20, 10)], 999) == [span(0, 100)]
+  expect merge([play("2027-01-07T12:00:50Z", 100), play(noon, 100)], evening)
+    == [span(noon, 100), span("2027-01-07T12:01:40Z", 50)]
+  expect merge([play(noon, 100), play(noon, 100), play("2027-01-07T12:00:20Z", 10)], evening)
+    == [span(noon, 100)]
 }
 
 test "shared seconds go to the play that began first, or else to the one further west" {
-  expect merge([play(50, 100, -60), play(0, 100, 60)], 999)
-    == [span(0, 100, 60), span(100, 150, -60)]
-  expect merge([play(0, 100, 60), play(0, 100, -60)], 999) == [span(0, 100, -60)]
+  expect merge([play("2027-01-07T11:00:50-01:00", 100), play(noon_to_the_east, 100)], evening)
+    == [span(noon_to_the_east, 100), span("2027-01-07T11:01:40-01:00", 50)]
+  expect merge([play(noon_to_the_east, 100), play(noon_to_the_west, 100)], evening)
+    == [span(noon_to_the_west, 100)]
 }
 
 test "seconds that haven't happened yet don't count" {
-  expect merge([play(0, Int.max_value()), play(500, 10)], 100) == [span(0, 100)]
-  expect merge([play(100, 10)], 100).is_empty()
+  now = at("2027-01-07T12:01:40Z").instant
+  expect merge([play(noon, Int.max_value()), play("2027-01-07T12:08:20Z", 10)], now)
+    == [span(noon, 100)]
+  expect merge([play("2027-01-07T12:01:40Z", 10)], now).is_empty()
 }
 
-test "a play of no seconds is ignored" { expect merge([play(5, 0)], 100).is_empty() }
+test "a play of no seconds is ignored" { expect merge([play(noon, 0)], evening).is_empty() }
 
 test "shared seconds go to the device that began first, or else to the one further west" {
-  expect merge([play(50, 100, device: "car"), play(0, 100, device: "tv")], 999)
-    == [span(0, 100, device: "tv"), span(100, 150, device: "car")]
-  expect merge([play(0, 100, 60, "car"), play(0, 100, -60, "tv")], 999) == [span(0, 100, -60, "tv")]
+  expect merge([play("2027-01-07T12:00:50Z", 100, "car"), play(noon, 100, "tv")], evening)
+    == [span(noon, 100, "tv"), span("2027-01-07T12:01:40Z", 50, "car")]
+  expect merge([play(noon_to_the_east, 100, "car"), play(noon_to_the_west, 100, "tv")], evening)
+    == [span(noon_to_the_west, 100, "tv")]
 }
 
 test "devices that begin together on one clock go by name, in either order of arrival" {
   plays = [
-    play(0, 300, device: "watch"),
-    play(0, 200, device: each(none, "", "unknown")),
-    play(0, 100, device: "tv"),
+    play(noon, 300, "watch"),
+    play(noon, 200, each(none, "", "unknown")),
+    play(noon, 100, "tv"),
   ]
-  spans = [span(0, 100, device: "tv"), span(100, 200), span(200, 300, device: "watch")]
-  expect merge(plays, 999) == spans
-  expect merge(plays.reversed(), 999) == spans
+  spans = [
+    span(noon, 100, "tv"),
+    span("2027-01-07T12:01:40Z", 100),
+    span("2027-01-07T12:03:20Z", 100, "watch"),
+  ]
+  expect merge(plays, evening) == spans
+  expect merge(plays.reversed(), evening) == spans
 }

@@ -1,8 +1,8 @@
-import ./helpers { date, day }
+import ./helpers { date, day, token_a_week }
 
-const weekly = TokenRules { days_per_token: 7, max_held: 2 }
+const weekly = token_a_week.tokens
 const scarce = TokenRules { days_per_token: 30, max_held: 1 }
-const first = Rules { daily_minimum_seconds: 600, tokens: weekly, milestones: [3, 7] }
+const first = Rules { ..token_a_week, milestones: [3, 7] }
 
 fn settings_on(rules: Rules, text: Str) -> (Int, TokenRules, List<Length>) {
   (rules.minimum_on(day(text)), rules.tokens_on(day(text)), rules.milestones_on(day(text)))

@@ -1,13 +1,8 @@
 // Compares a journey with the same one made in silence. It knows nothing of how jumps are found.
 import random
-import ./helpers { at, play }
+import ./helpers { at, no_tokens, play, statuses }
 import ./histories { History, day_length, hour, odd_offsets, on_the_hour, one_of }
-import ./streaks { ClockTime, Play, Rules, Status, TokenRules }
-
-const rules = Rules {
-  daily_minimum_seconds: 600,
-  tokens: TokenRules { days_per_token: 1, max_held: 0 },
-}
+import ./streaks { ClockTime, Play, Status }
 
 const clocks = odd_offsets.filter(offset => -720 <= offset <= 840)
 
@@ -44,14 +39,14 @@ fn random_journey(edit rng: random.Rng) -> (History, List<Play>) {
   }
 
   landed = ClockTime { instant: instant + rng.below(16 * hour), offset: away }
-  (History { rules, plays, now: landed }, on_the_way)
+  (History { rules: no_tokens, plays, now: landed }, on_the_way)
 }
 
 fn History.plus(self, plays: [Play]) -> History { History { ..self, plays: @plays + plays } }
 
-fn History.statuses(self) -> List<Status> { @report().days.map(day => day.status) }
-
-fn History.count(self, wanted: Status) -> Int { @statuses().count(status => status == wanted) }
+fn History.count(self, wanted: Status) -> Int {
+  statuses(@report()).count(status => status == wanted)
+}
 
 fn expect_no_worse_for(on_the_way: [Play], silent: History) {
   expect silent.plus(on_the_way).count(:missed) <= silent.count(:missed)
@@ -67,7 +62,7 @@ test "a day of stopovers on other clocks leaves no more dates missed than silenc
     (landed, on_the_way) = random_journey(edit rng)
     expect_no_worse_for(on_the_way, landed)
     expect_no_worse_for(on_the_way, History {
-      rules,
+      rules: no_tokens,
       plays: landed.plays + [random_play(edit rng, landed.now.instant, landed.now.offset)],
       now: ClockTime { ..landed.now, instant: landed.now.instant + 2 * day_length },
     })
@@ -85,7 +80,11 @@ test "a song on a clock ahead of the destination leaves no more dates missed tha
   ]
 
   song = Play { start: on_the_hour(stopover, stop), seconds: each(180, 600) }
-  expect_no_worse_for([song], History { rules, plays, now: on_the_hour(stopover + 2, away) })
+  expect_no_worse_for([song], History {
+    rules: no_tokens,
+    plays,
+    now: on_the_hour(stopover + 2, away),
+  })
 }
 
 test "stopovers whose clocks repeat or go back leave no more dates missed either" (seed: u32) {
@@ -111,29 +110,29 @@ test "a song on the home clock can cost the skip" {
     play("2027-01-04T22:00:00+01:00", 600),
   ]
 
-  silent = History { rules, plays, now: at("2027-01-04T23:00:00+01:00") }
-  expect silent.statuses() == [:earned, :earned, :skipped, :earned]
+  silent = History { rules: no_tokens, plays, now: at("2027-01-04T23:00:00+01:00") }
+  expect statuses(silent.report()) == [:earned, :earned, :skipped, :earned]
   expect silent.report().current_streak == 3
 
   with_song = silent.plus([play("2027-01-04T00:15:00-08:00", 180)])
-  expect with_song.statuses() == [:earned, :earned, :missed, :earned]
+  expect statuses(with_song.report()) == [:earned, :earned, :missed, :earned]
   expect with_song.report().current_streak == 1
 }
 
 test "a song on the destination's clock can cost the skip" {
   plays = [play("2027-01-02T08:00:00Z", 600), play("2027-01-04T08:00:00+09:00", 600)]
-  silent = History { rules, plays, now: at("2027-01-04T12:00:00+09:00") }
-  expect silent.statuses() == [:earned, :skipped, :earned]
-  expect silent.plus([play("2027-01-02T23:30:00+09:00", 180)]).statuses()
+  silent = History { rules: no_tokens, plays, now: at("2027-01-04T12:00:00+09:00") }
+  expect statuses(silent.report()) == [:earned, :skipped, :earned]
+  expect statuses(silent.plus([play("2027-01-02T23:30:00+09:00", 180)]).report())
     == [:earned, :missed, :earned]
 }
 
 test "songs at stopovers that span more than 24 hours can cost the skip" {
   plays = [play("2027-01-02T08:00:00Z", 600)]
-  silent = History { rules, plays, now: at("2027-01-04T20:00:00+11:00") }
-  expect silent.statuses() == [:earned, :skipped, :open]
+  silent = History { rules: no_tokens, plays, now: at("2027-01-04T20:00:00+11:00") }
+  expect statuses(silent.report()) == [:earned, :skipped, :open]
 
   (seconds, status) = each((60, Status.skipped), (61, Status.missed))
   songs = [play("2027-01-02T21:00:00+04:00", 180), play("2027-01-03T20:59:00+04:00", seconds)]
-  expect silent.plus(songs).statuses() == [:earned, status, :open]
+  expect statuses(silent.plus(songs).report()) == [:earned, status, :open]
 }
