@@ -2,6 +2,7 @@
 import tasks
 import server/scenarios { CommandResult, run_command, start_command, write_file }
 
+// A request as a person would lay it out. Most tests change one part of it.
 const valid = """
   \{
     "rules": \{
@@ -17,6 +18,30 @@ const valid = """
     }]
   }
   """
+
+// A request with a minimum of ten minutes, for tests that need listeners of their own.
+fn request_json(listeners: [Text], days_per_token: Int = 7) -> Text {
+  rules = """
+    \{"daily_minimum_seconds": 600, "tokens": \{"days_per_token": {days_per_token}, "max_held": 2}}
+    """
+  """
+    \{"rules": {rules},"listeners": [{listeners.join(",")}]}
+    """
+}
+
+fn listener_json(name: Str, now: Str, plays: [Text]) -> Text {
+  """
+    \{"name": "{name}", "now": "{now}", "plays": [{plays.join(", ")}]}
+    """
+}
+
+// The device is given as JSON, so that it can be null.
+fn play_json(start: Str, seconds: Int, device: Str? = none) -> Text {
+  device_field = if device is some(value) { `, "device": ` + value } else { "" }
+  """
+    \{"start": "{start}", "seconds": {seconds}{device_field}}
+    """
+}
 
 fn with_tool(scene: fn()) {
   scenarios.run(main, autostart: false, files: [("in", valid)], scene)
@@ -79,17 +104,13 @@ test "the advice for today fits the hour and what's at stake" with scenarios {
 }
 
 test "a traveler whose skip would move at midnight is warned" with scenarios {
-  input = """
-    \{
-      "rules": \{"daily_minimum_seconds": 600, "tokens": \{"days_per_token": 7, "max_held": 2}},
-      "listeners": [\{"name": "Ann", "now": "2027-01-05T23:40:00+05:00", "plays": [
-        \{"start": "2027-01-02T08:00:00-08:00", "seconds": 600},
-        \{"start": "2027-01-03T08:00:00-08:00", "seconds": 600},
-        \{"start": "2027-01-04T08:00:00-08:00", "seconds": 180},
-        \{"start": "2027-01-06T00:15:00+08:00", "seconds": 180}
-      ]}]
-    }
-    """
+  plays = [
+    play_json("2027-01-02T08:00:00-08:00", 600),
+    play_json("2027-01-03T08:00:00-08:00", 600),
+    play_json("2027-01-04T08:00:00-08:00", 180),
+    play_json("2027-01-06T00:15:00+08:00", 180),
+  ]
+  input = request_json([listener_json("Ann", "2027-01-05T23:40:00+05:00", plays)])
   text = """
     Ann
       streak: 2 days (longest 2)
@@ -235,36 +256,25 @@ test "a change's settings have the forms and limits of the first rules" with sce
   })
 }
 
-// A play on January 1. The device is written in JSON.
-fn play(device: Str, seconds: Int, start: Str) -> Text {
-  "\{\"start\": \"2027-01-01T{start}:00-08:00\", \"seconds\": {seconds}, \"device\": {device}}"
-}
-
 // Returns all that's printed after the date, in a report at 18:00 on January 1.
 fn first_day(option: Str, plays: [Text]) -> Text {
-  input = """
-    \{
-      "rules": \{"daily_minimum_seconds": 600, "tokens": \{"days_per_token": 1, "max_held": 2}},
-      "listeners": [
-        \{"name": "Ann", "now": "2027-01-01T18:00:00-08:00", "plays": [{plays.join(", ")}]}
-      ]
-    }
-    """
+  listener = listener_json("Ann", "2027-01-01T18:00:00-08:00", plays)
+  input = request_json([listener], days_per_token: 1)
   printed = run_command(option, input: input).stdout
   printed.cut_text("2027-01-01").1 else panic("today is listed")
 }
 
 test "a date's devices end its row, and are a list in JSON" with scenarios {
   plays = [
-    play(`"watch"`, 300, "07:00"),
-    play(`"phone"`, 240, "08:00"),
-    play(`"phone"`, 360, "12:00"),
+    play_json("2027-01-01T07:00:00-08:00", 300, `"watch"`),
+    play_json("2027-01-01T08:00:00-08:00", 240, `"phone"`),
+    play_json("2027-01-01T12:00:00-08:00", 360, `"phone"`),
   ]
   ties = [
-    play(`"watch"`, 200, "08:00"),
-    play(`"phone"`, 200, "09:00"),
-    play(`"Phone"`, 200, "10:00"),
-    play(`"tv"`, 201, "11:00"),
+    play_json("2027-01-01T08:00:00-08:00", 200, `"watch"`),
+    play_json("2027-01-01T09:00:00-08:00", 200, `"phone"`),
+    play_json("2027-01-01T10:00:00-08:00", 200, `"Phone"`),
+    play_json("2027-01-01T11:00:00-08:00", 201, `"tv"`),
   ]
   with_tool(() => {
     expect first_day("--days", plays)
@@ -278,10 +288,10 @@ test "a date's devices end its row, and are a list in JSON" with scenarios {
 
 test "a device that's null or empty is printed as unknown" with scenarios {
   plays = [
-    play("null", 120, "08:00"),
-    play(`""`, 60, "09:00"),
-    play(`"unknown"`, 60, "10:00"),
-    play(`"car"`, 0, "11:00"),
+    play_json("2027-01-01T08:00:00-08:00", 120, "null"),
+    play_json("2027-01-01T09:00:00-08:00", 60, `""`),
+    play_json("2027-01-01T10:00:00-08:00", 60, `"unknown"`),
+    play_json("2027-01-01T11:00:00-08:00", 0, `"car"`),
   ]
   with_tool(() => {
     expect first_day("--days", plays) == "  open             4m  streak 0, tokens 0  (unknown 4m)\n"
@@ -289,7 +299,7 @@ test "a device that's null or empty is printed as unknown" with scenarios {
 }
 
 test "a line break in a device's name is replaced in text, and kept in JSON" with scenarios {
-  plays = [play(`"a\nb"`, 600, "12:00")]
+  plays = [play_json("2027-01-01T12:00:00-08:00", 600, `"a\nb"`)]
   with_tool(() => {
     expect first_day("--days", plays)
       == "  earned          10m  streak 1, tokens 1  (a\u{FFFD}b 10m)\n"
@@ -299,14 +309,12 @@ test "a line break in a device's name is replaced in text, and kept in JSON" wit
 
 // A second listener, whose first play has a device with these bytes between its quotes.
 fn with_second_device(name: [u8]) -> List<u8> {
-  concat([
-    `{"rules": {"daily_minimum_seconds": 600, "tokens": {"days_per_token": 7, "max_held": 2}},`,
-    `"listeners": [{"name": "Ann", "now": "2027-01-07T12:00:00Z", "plays": []},`,
-    `{"name": "Bo", "now": "2027-01-07T12:00:00Z", "plays": [`,
-    `{"start": "2027-01-07T08:00:00Z", "seconds": 600, "device": "`,
-    name,
-    `"}]}]}`,
+  now = "2027-01-07T12:00:00Z"
+  input = request_json([
+    listener_json("Ann", now, []),
+    listener_json("Bo", now, [play_json("2027-01-07T08:00:00Z", 600, `"NAME"`)]),
   ])
+  input.bytes.replace("NAME", name)
 }
 
 test "a name that's cut in the middle of an emoji is refused by its byte" with scenarios {
