@@ -86,6 +86,65 @@ test "the text report gives the streak, and with --days each date" with scenario
   })
 }
 
+const trip: [u8] = embed "../examples/trip.json"
+
+test "the example prints what README.md shows" with scenarios {
+  text = """
+    Ann
+      streak: 5 days (longest 5)
+      tokens: 2
+      token returned for 2027-01-03
+      milestone: 3 days on 2027-01-03
+      today: play 6m more within 2h 30m; missing it spends a token
+        2027-01-01  earned          15m  streak 1, tokens 0  (phone 10m, speaker 5m)
+        2027-01-02  earned          25m  streak 2, tokens 1  (phone 25m)
+        2027-01-03  earned          30m  streak 3, tokens 1  (watch 30m)
+        2027-01-04  earned          12m  streak 4, tokens 2  (phone 12m)
+        2027-01-05  skipped          0s  streak 4, tokens 2
+        2027-01-06  earned          15m  streak 5, tokens 2  (phone 15m)
+        2027-01-07  open             4m  streak 5, tokens 2  (phone 4m)
+    """
+  with_tool(() => {
+    write_file("trip.json", trip)
+    expect run_command("--days trip.json") == CommandResult { stdout: "{text}\n" }
+  })
+}
+
+test "a name that's listed twice gets two reports, in the order given" with scenarios {
+  now = "2027-01-03T18:00:00Z"
+  first = [play_json("2027-01-01T12:00:00Z", 600), play_json("2027-01-03T12:00:00Z", 600)]
+  second = [play_json("2027-01-02T12:00:00Z", 600)]
+  input = request_json([listener_json("Ann", now, first), listener_json("Ann", now, second)])
+  text = """
+    Ann
+      streak: 1 day (longest 1)
+      tokens: 0
+      today: earned, and the next day begins in 6h
+    Ann
+      streak: 1 day (longest 1)
+      tokens: 0
+      today: play 10m more within 6h; missing it ends the streak
+    """
+  with_tool(() => {
+    expect run_command("", input: input) == CommandResult { stdout: "{text}\n" }
+  })
+}
+
+test "with no listeners, nothing is printed" with scenarios {
+  with_tool(() => {
+    expect run_command("", input: request_json([])) == CommandResult {}
+    expect run_command("--json", input: request_json([])) == CommandResult {}
+  })
+}
+
+test "a line break in a listener's name is replaced in text, and kept in JSON" with scenarios {
+  input = request_json([listener_json(`A\nB`, "2027-01-03T18:00:00Z", [])])
+  with_tool(() => {
+    expect run_command("", input: input).stdout.starts_with("A\u{FFFD}B\n")
+    expect run_command("--json", input: input).stdout.starts_with(`{"name":"A\nB",`)
+  })
+}
+
 fn advice_at(now: Str) -> Text {
   printed = run_command("", input: valid.replace("2027-01-07T21:30:00-08:00", now)).stdout
   printed.trim().cut_text("today: ").1 else panic("a report has a line for today")

@@ -1,8 +1,8 @@
 // Compares a journey with the same one made in silence. It knows nothing of how jumps are found.
 import random
-import ./helpers { at, no_tokens, play, statuses }
+import ./helpers { at, daily, no_tokens, play, statuses, token_a_week }
 import ./histories { History, day_length, hour, odd_offsets, on_the_hour, one_of }
-import ./streaks { ClockTime, Play, Status }
+import ./streaks { ClockTime, Play, Status, report }
 
 const clocks = odd_offsets.filter(offset => -720 <= offset <= 840)
 
@@ -135,4 +135,27 @@ test "songs at stopovers that span more than 24 hours can cost the skip" {
   (seconds, status) = each((60, Status.skipped), (61, Status.missed))
   songs = [play("2027-01-02T21:00:00+04:00", 180), play("2027-01-03T20:59:00+04:00", seconds)]
   expect statuses(silent.plus(songs).report()) == [:earned, status, :open]
+}
+
+test "a skip is lost by changing clocks again before playing" {
+  plays = daily([2, 3], "18:00:00Z")
+  in_sydney = report(token_a_week, plays, at("2027-01-05T08:00:00+11:00"))
+  expect statuses(in_sydney) == [:earned, :earned, :skipped, :open]
+  expect in_sydney.current_streak == 2
+
+  in_perth = report(token_a_week, plays, at("2027-01-05T14:00:00+08:00"))
+  expect statuses(in_perth) == [:earned, :earned, :missed, :open]
+  expect (in_perth.current_streak, in_perth.longest_streak) == (0, 2)
+}
+
+test "one second on the far clock keeps that skip, but a play of no seconds doesn't" {
+  plays = daily([2, 3], "18:00:00Z")
+  in_perth = at("2027-01-05T14:00:00+08:00")
+  kept = report(token_a_week, plays + [play("2027-01-05T08:00:00+11:00", 1)], in_perth)
+  expect statuses(kept) == [:earned, :earned, :skipped, :open]
+  expect (kept.current_streak, kept.today.seconds_needed) == (2, 599)
+
+  lost = report(token_a_week, plays + [play("2027-01-05T08:00:00+11:00", 0)], in_perth)
+  expect statuses(lost) == [:earned, :earned, :missed, :open]
+  expect lost.current_streak == 0
 }
