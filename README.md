@@ -127,7 +127,7 @@ Every play's offset and length are trusted, so the service should do three thing
 
 These hold of `report` and `upload` themselves, for any rules, plays and time. The claims are in
 [streaks.stet](src/streaks/streaks.stet) and [promises.stet](src/streaks/promises.stet), and their
-terms in terms.stet, heard.stet, plays.stet, devices.stet, rulebook.stet, schedule.stet and
+terms in terms.stet, heard.stet, timeline.stet, devices.stet, rulebook.stet, schedule.stet and
 travel.stet. Neither call panics, short of running out of memory.
 
 **Seconds and dates**

@@ -1,7 +1,7 @@
 // Works out the dates that a listener has lived through, and how each one went.
 import time { DayNumber }
 import ./clock { ClockTime }
-import ./plays { Span }
+import ./timeline { Span }
 import ./rulebook { Rules }
 import ./tally
 import ./travel { Crossing, Passage }

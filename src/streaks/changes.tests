@@ -3,7 +3,7 @@ import random
 import time { Date }
 import ./helpers { at, daily, date, play, statuses, token_a_week, token_every }
 import ./histories { Grain, History, random_history }
-import ./plays as timeline
+import ./timeline
 import ./streaks {
   Change, Changes, ClockTime, Length, NextMinimum, Report, Rules, TokenRules, report, upload,
 }

@@ -1,7 +1,7 @@
 // Divides a date's listening among the devices that it came from.
 import time { DayNumber }
 import ./clock
-import ./plays { Span }
+import ./timeline { Span }
 import ./tally
 
 // A device, and the seconds of one date's total that it played.

@@ -2,7 +2,7 @@
 // Nothing here runs.
 import ./clock { Instant }
 import ./devices
-import ./plays { Play, Span, has_devices_of, is_on_clock, is_played, is_timeline }
+import ./timeline { Play, Span, has_devices_of, is_on_clock, is_played, is_timeline }
 import ./tally
 
 const first_instant = -62_167_132_800

@@ -1,7 +1,7 @@
 // The rules, plays and shorthand that the tests share.
 import time
 import ./clock { ClockTime }
-import ./plays { Play, Seconds, Span }
+import ./timeline { Play, Seconds, Span }
 import ./streaks { Report, Rules, Status, TokenRules }
 
 // A minimum of ten minutes, and a token for this many earned days.

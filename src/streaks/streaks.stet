@@ -9,7 +9,7 @@ import ./clock
 import ./devices
 import ./heard { seconds_heard }
 import ./ledger { Standing }
-import ./plays as timeline { Span, is_on_clock, is_played }
+import ./timeline { Span, is_on_clock, is_played }
 import ./rulebook { Count }
 import ./tally
 import ./travel
@@ -301,7 +301,7 @@ pub fn upload(rules: Rules, known: [Play], late: [Play], now: ClockTime) -> Uplo
   before = report(rules, known, now)
   if late.is_empty() { return Upload { report: before, tokens_returned: [] } }
   after = report(rules, known + late, now)
-  tokens_returned = dates_refunded(before.days, after.days)
+  tokens_returned = dates_returned(before.days, after.days)
   prove every date: Date {
     tokens_returned.has(date)
       == (status_on(before.days, date.day_number()) == :covered
@@ -334,7 +334,7 @@ pub fn upload(rules: Rules, known: [Play], late: [Play], now: ClockTime) -> Uplo
 }
 
 // A late play wins a token back by earning its date, or by showing that a trip skipped it.
-fn dates_refunded(before: [Day], after: [Day]) -> List<Date> {
+fn dates_returned(before: [Day], after: [Day]) -> List<Date> {
   claim every date: Date {
     result.has(date)
       == (before.any(day => day.date == date and day.status == :covered)

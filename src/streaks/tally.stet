@@ -1,6 +1,6 @@
 // Adds up the listening on each local date.
 import time { DayNumber }
-import ./plays { Span }
+import ./timeline { Span }
 
 // Returns how much of the span its own clock shows as being on this date.
 pub spec fn seconds_on(span: Span, date: Int) -> Int {

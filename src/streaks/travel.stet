@@ -4,7 +4,7 @@
 // that it jumped somewhere between two of them, so the listener gets the benefit of the doubt.
 import time { DayNumber, Offset }
 import ./clock { ClockTime, Instant }
-import ./plays { Span }
+import ./timeline { Span }
 
 // This covers London to Sydney all year. Any lower, and a listener in Los Angeles with one device
 // on UTC would look like a traveler all winter.
