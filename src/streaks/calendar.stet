@@ -13,8 +13,9 @@ pub data Calendar {
   today: DayNumber,
   rules: read Rules,
   seconds: Map<DayNumber, Int>,
+  earned: Set<DayNumber>,
+  trips: List<Crossing>,
   skipped: Set<DayNumber>,
-  at_stake: DayNumber?,  // The date that midnight makes a missed one, if nothing more is played.
 }
 
 pub fn Calendar.new(spans: [Span], now: ClockTime, rules: Rules) -> Calendar {
@@ -40,19 +41,17 @@ pub fn Calendar.new(spans: [Span], now: ClockTime, rules: Rules) -> Calendar {
     result.mark(latest.last_date() + 1) is :earned | :skipped
   }
 
+  claim result.trips == travel.crossings(spans, now)
   claim result.skipped.is_empty() or travel.has_distant_clocks(spans, now)
   claim result.skipped.size <= travel.crossings(spans, now).size
   claim result.skips_fairly(travel.crossings(spans, now))
 
-  // The date at stake is among those that count so far. Without a jump, it can only be today.
-  claim if result.at_stake is some(due) and due != result.today {
-    due < result.today
-      and result.skipped.has(due)
-      and any date: DayNumber { date <= due and result.seconds_on(date) > 0 }
-  }
+  // Skips are chosen by the same minimums that `mark` goes by.
+  claim every date: DayNumber { result.earned.has(date) == (result.mark(date) == :earned) }
 
-  claim if not travel.has_distant_clocks(spans, now) {
-    result.at_stake == if result.mark(result.today) == :open { result.today } else { none }
+  // A skipped date that's over is among those that count so far.
+  claim every date in result.skipped {
+    date >= result.today or any heard: DayNumber { heard <= date and result.seconds_on(heard) > 0 }
   }
 
   seconds = tally.seconds_by_date(spans)
@@ -67,7 +66,6 @@ pub fn Calendar.new(spans: [Span], now: ClockTime, rules: Rules) -> Calendar {
     if heard >= minimum { date } else { none }
   }))
 
-  // Skips are chosen by the same minimums that `mark` goes by.
   prove every date: DayNumber {
     earned.has(date) == ((seconds.get(date) else 0) >= rules.minimum_in_force(date))
   }
@@ -87,31 +85,7 @@ pub fn Calendar.new(spans: [Span], now: ClockTime, rules: Rules) -> Calendar {
     date >= now.date() or any seen: DayNumber { seen <= date and (seconds.get(seen) else 0) > 0 }
   }
 
-  at_stake = date_at_stake(spans, now, trips, earned, skipped)
-  Calendar { today: now.date(), rules, seconds, skipped, at_stake }
-}
-
-// Midnight can move a skip to the date that has just ended. If that takes it from an earlier date,
-// that one is at stake in place of today, and if from a later date, none is.
-fn date_at_stake(
-  spans: [Span],
-  now: ClockTime,
-  trips: [Crossing],
-  earned: Set<DayNumber>,
-  skipped: Set<DayNumber>,
-) -> DayNumber? {
-  claim if result is some(date) and date != now.date() { skipped.has(date) and date < now.date() }
-
-  // Until a traveler plays something on their new clock, each midnight makes their journey look a
-  // date longer.
-  tonight = if spans.last()?.offset != now.offset and now.midnight() is some(midnight) {
-    travel.skipped_dates(travel.crossings(spans, midnight), earned, now.date() + 1)
-  } else {
-    travel.skipped_dates(trips, earned, now.date() + 1)
-  }
-
-  if travel.needs_excuse(now.date(), earned, tonight) { return now.date() }
-  skipped.keys().first_where(date => date < now.date() and not tonight.has(date))
+  Calendar { today: now.date(), rules, seconds, earned, trips, skipped }
 }
 
 // Whether each skipped date is on a journey that passed over no missed date with a better right.

@@ -2,7 +2,7 @@
 import random
 import ./helpers { at, daily, no_tokens, play, statuses, token_every }
 import ./histories { History, each_history, hour, odd_offsets, one_of }
-import ./streaks { ClockTime, Outlook, Play, Report }
+import ./streaks { Play, Report }
 
 // Cuts off whatever would still be playing, or hasn't begun.
 fn History.stopped(self) -> History {

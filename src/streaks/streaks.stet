@@ -1,7 +1,8 @@
 // Daily listening streaks. This module is all that a caller needs, starting with `report`.
 //
 // Nothing is kept between calls and no clock is read: a report depends only on its arguments.
-part promises, terms, proofs/compare, proofs/days, proofs/jumps, proofs/midnight, proofs/past
+part milestones, promises, terms
+part proofs/compare, proofs/days, proofs/jumps, proofs/midnight, proofs/past
 
 import time { Date, DayNumber }
 import ./calendar { Calendar, Mark }
@@ -9,6 +10,7 @@ import ./clock
 import ./devices
 import ./heard { seconds_heard }
 import ./ledger { Standing }
+import ./outlook
 import ./timeline { Span, is_on_clock, is_played }
 import ./rulebook { Count }
 import ./tally
@@ -22,6 +24,7 @@ pub type InvalidChange = rulebook.InvalidChange
 pub type Length = rulebook.Length
 pub type Minimum = rulebook.Minimum
 pub type NextMinimum = rulebook.NextMinimum
+pub type Outlook = outlook.Outlook
 pub type Play = timeline.Play
 pub type Rules = rulebook.Rules
 pub type Seconds = timeline.Seconds
@@ -44,9 +47,6 @@ pub data Milestone { days: Length, date: Date }
 // `seconds_needed` is the listening that would still earn today, and `seconds_left` is the time
 // until the listener's midnight.
 pub data Today { date: Date, seconds_needed: Count, seconds_left: Count, outlook: Outlook }
-
-// What midnight brings if the listener plays nothing more.
-pub type Outlook = safe | spends_token | streak_ends | no_streak
 
 // One date, with the streak and the tokens that it left the listener. Its devices add up to its
 // `seconds`, so a second that several played at once is listed under just one of them.
@@ -223,7 +223,7 @@ pub fn report(rules: Rules, plays: [Play], now: ClockTime) -> Report {
   proof days_skip_fairly(days, lived, trips)
 
   standing = standings[dates.size]
-  at_stake = lived.at_stake.map(date => standings[date - dates[0]])
+  at_stake = outlook.date_at_stake(lived, spans, now)
   Report {
     current_streak: standing.streak,
     longest_streak: standing.longest,
@@ -233,7 +233,7 @@ pub fn report(rules: Rules, plays: [Play], now: ClockTime) -> Report {
       date: Date.from_day_number(lived.today),
       seconds_needed: max(rules.minimum_on(lived.today) - lived.seconds_on(lived.today), 0),
       seconds_left: now.seconds_left(),
-      outlook: outlook(standing.streak, at_stake),
+      outlook: outlook.of(standing.streak, at_stake.map(date => standings[date - dates[0]])),
     },
     next_minimum: rules.next_minimum(lived.today),
     days,
@@ -347,57 +347,4 @@ fn dates_returned(before: [Day], after: [Day]) -> List<Date> {
   after
     .filter(day => day.status is :earned | :skipped and covered.has(day.date))
     .map(day => day.date)
-}
-
-fn milestones_reached(rules: Rules, days: [Day]) -> List<Milestone> {
-  proved require is_run_of_dates(days, first_date(days))
-
-  claim are_milestones(result, rules, days)
-
-  // `lengths` are those in force, shortest first, and a streak has reached the first `passed`.
-  var lengths = List<Length>(), passed = 0
-  var reached = List<Milestone>(), seen = Set<Length>()
-  for at, day in days {
-    invariant are_milestones(reached, rules, days[..at])
-    invariant 0 <= passed <= lengths.size and lengths.is_sorted()
-    invariant at == 0 or every length: Length {
-      lengths.has(length) == rules.milestones_in_force(first_date(days) + at - 1).has(length)
-    }
-
-    date = day.date.day_number()
-    if at == 0 or rules.replaces_milestones_on(date) {
-      lengths = rules.milestones_on(date).sorted()
-      passed = 0
-    }
-
-    if day.status != :earned { continue }
-    while passed < lengths.size and lengths[passed] <= day.streak {
-      invariant 0 <= passed <= lengths.size
-      invariant every i in 0..passed { seen.has(lengths[i]) }
-      invariant every length: Length {
-        seen.has(length) == reached.any(milestone => milestone.days == length)
-      }
-
-      invariant are_first_reached(reached, rules, days[..at + 1])
-      invariant has_all_reached(reached, rules, days[..at])
-      invariant every milestone in reached {
-        milestone.date.day_number() < date
-          or (milestone.date == day.date and passed > 0 and milestone.days <= lengths[passed - 1])
-      }
-
-      length = lengths[passed]
-      if seen.add(length) { reached.push(Milestone { days: length, date: day.date }) }
-      passed += 1
-    }
-  }
-
-  reached
-}
-
-// `at_stake` is where the listener stood before the date, if any, that midnight would make missed.
-fn outlook(streak: Count, at_stake: Standing?) -> Outlook {
-  if streak == 0 { return :no_streak }
-  before = at_stake else return :safe
-  if before.streak == 0 { return :safe }
-  if before.tokens > 0 { :spends_token } else { :streak_ends }
 }
