@@ -1,5 +1,6 @@
 // Says what a date's listening is, second by second, and proves that a timeline adds up to that.
 // Nothing here runs.
+import time { DayNumber }
 import ./clock { Instant }
 import ./devices
 import ./timeline { Play, Span, has_devices_of, is_on_clock, is_played, is_timeline }
@@ -29,12 +30,14 @@ pub spec fn seconds_between(plays: [Play], from: Int, until: Int, date: Int) -> 
   range_list(from, until).count(second => counts_toward(plays, second, date))
 }
 
-pub proof fn timeline_adds_up(spans: [Span], plays: [Play], now: Int, date: Int) {
-  require is_timeline(spans, plays, now), first_instant <= now <= 253_402_214_399
+pub proof fn totals_add_up(spans: [Span], plays: [Play], now: Instant) {
+  require is_timeline(spans, plays, now)
 
-  claim spans.sum(span => tally.seconds_on(span, date)) == seconds_heard(plays, now, date)
-
-  first_spans_add_up(spans, plays, now, date, spans.size)
+  claim every date: DayNumber {
+    spans.sum(span => tally.seconds_on(span, date)) == seconds_heard(plays, now, date)
+  } by {
+    first_spans_add_up(spans, plays, now, date, spans.size)
+  }
 }
 
 // The first spans hold all that was heard before the next one starts.
@@ -186,13 +189,16 @@ pub spec fn goes_to(plays: [Play], second: Int, date: Int, name: Str) -> Bool {
   }
 }
 
-pub proof fn share_adds_up(spans: [Span], plays: [Play], now: Instant, date: Int, name: Str) {
+pub proof fn shares_add_up(spans: [Span], plays: [Play], now: Instant) {
   require is_timeline(spans, plays, now), has_devices_of(spans, plays)
 
-  claim devices.share(spans, date, name) == seconds_credited(plays, now, date, name)
-  claim if devices.share(spans, date, name) > 0 { has_played(plays, now, date, name) }
-
-  first_shares_add_up(spans, plays, now, date, name, spans.size)
+  claim every date: DayNumber, name: Text {
+    share = devices.share(spans, date, name)
+    share == seconds_credited(plays, now, date, name)
+      and if share > 0 { has_played(plays, now, date, name) }
+  } by {
+    first_shares_add_up(spans, plays, now, date, name, spans.size)
+  }
 }
 
 proof fn first_shares_add_up(

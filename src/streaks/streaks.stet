@@ -2,7 +2,7 @@
 //
 // Nothing is kept between calls and no clock is read: a report depends only on its arguments.
 part milestones, promises, terms
-part proofs/compare, proofs/days, proofs/jumps, proofs/midnight, proofs/past
+part proofs/compare, proofs/days, proofs/jumps, proofs/midnight, proofs/past, proofs/uploads
 
 import time { Date, DayNumber }
 import ./calendar { Calendar, Mark }
@@ -13,7 +13,6 @@ import ./ledger { Standing }
 import ./outlook
 import ./timeline { Span, is_on_clock, is_played }
 import ./rulebook { Count }
-import ./tally
 import ./travel
 
 pub type Change = rulebook.Change
@@ -181,23 +180,9 @@ pub fn report(rules: Rules, plays: [Play], now: ClockTime) -> Report {
   claim rules.is_next_minimum(result.next_minimum, now.date())
 
   spans = timeline.merge(plays, now.instant)
-  prove every date: DayNumber {
-    spans.sum(span => tally.seconds_on(span, date)) == seconds_heard(plays, now.instant, date)
-  } by {
-    heard.timeline_adds_up(spans, plays, now.instant, date)
-  }
+  proof heard.totals_add_up(spans, plays, now.instant)
 
   lived = Calendar(spans, now, rules)
-  prove every left: ClockTime, arrived: ClockTime {
-    if is_jump(left, arrived, plays, now) and left.date() + 1 < min(arrived.date(), now.date()) {
-      lived.mark(left.date() + 1) is :earned | :skipped
-    }
-  } by {
-    jump_is_between_spans(spans, left, arrived, plays, now)
-  }
-
-  proof spans_have_the_clocks_of_plays(spans, plays, now)
-
   dates = lived.dates()
   marks = dates.map(date => lived.mark(date))
   standings = ledger.replay(marks, dates[0], rules)
@@ -210,20 +195,18 @@ pub fn report(rules: Rules, plays: [Play], now: ClockTime) -> Report {
     devices: devices.heard_on(spans, dates[i]),
   })
 
-  prove every date: DayNumber, name: Text {
-    share = devices.share(spans, date, name)
-    share == heard.seconds_credited(plays, now.instant, date, name)
-      and if share > 0 { heard.has_played(plays, now.instant, date, name) }
-  } by {
-    heard.share_adds_up(spans, plays, now.instant, date, name)
-  }
-
-  proof replay_adds_up(days, marks, standings, rules)
-  proof skipped_days_are_counted(days, lived.skipped)
-  proof days_skip_fairly(days, lived, trips)
-
   standing = standings[dates.size]
   at_stake = outlook.date_at_stake(lived, spans, now)
+
+  proof {
+    heard.shares_add_up(spans, plays, now.instant)
+    jumps_are_between_spans(spans, plays, now)
+    spans_have_the_clocks_of_plays(spans, plays, now)
+    replay_adds_up(days, marks, standings, rules)
+    skipped_days_are_counted(days, lived.skipped)
+    days_skip_fairly(days, lived, trips)
+  }
+
   Report {
     current_streak: standing.streak,
     longest_streak: standing.longest,
@@ -302,46 +285,25 @@ pub fn upload(rules: Rules, known: [Play], late: [Play], now: ClockTime) -> Uplo
   if late.is_empty() { return Upload { report: before, tokens_returned: [] } }
   after = report(rules, known + late, now)
   tokens_returned = dates_returned(before.days, after.days)
-  prove every date: Date {
-    tokens_returned.has(date)
-      == (status_on(before.days, date.day_number()) == :covered
-        and status_on(after.days, date.day_number()) is :earned | :skipped)
-  }
 
-  proof if not heard.overlap_across_clocks(known, late) and keeps_skips(before.days, after.days) {
-    prove every date: DayNumber {
-      seconds_heard(known + late, now.instant, date) >= seconds_heard(known, now.instant, date)
-    } by {
-      heard.late_plays_only_add(known, late, now.instant, date)
-    }
-
-    more_seconds_keep_earnings(rules, known, known + late, now, before.days, after.days)
-  }
-
-  proof if keeps_earnings(before.days, after.days) and keeps_skips(before.days, after.days) {
-    never_hurts(before, after, rules, now.date())
-    prove every date in tokens_returned {
-      tokens_on(after.days, date.day_number()) > tokens_on(before.days, date.day_number())
-        and if never_falls_short_after(before.days, date.day_number()) {
-          after.tokens > before.tokens or has_filled_up(after, rules, date.day_number())
-        }
-    } by {
-      token_comes_back(before, after, rules, now.date(), date.day_number())
-    }
-  }
+  proof late_plays_count(rules, known, late, now, before.days, after.days)
+  proof improvements_pay_off(before, after, tokens_returned, rules, now.date())
 
   Upload { report: after, tokens_returned }
 }
 
 // A late play wins a token back by earning its date, or by showing that a trip skipped it.
 fn dates_returned(before: [Day], after: [Day]) -> List<Date> {
+  proved require is_run_of_dates(before, first_date(before))
+  proved require is_run_of_dates(after, first_date(after))
+
   claim every date: Date {
     result.has(date)
-      == (before.any(day => day.date == date and day.status == :covered)
-        and after.any(day => day.date == date and day.status is :earned | :skipped))
+      == (status_on(before, date.day_number()) == :covered
+        and status_on(after, date.day_number()) is :earned | :skipped)
   }
 
-  claim if after.all_distinct(day => day.date) { result.all_distinct(date => date) }
+  claim result.all_distinct(date => date)
 
   covered = Set.of(before.filter(day => day.status == :covered).map(day => day.date))
   after

@@ -1,6 +1,34 @@
 // Lemmas that carry what's known of travel over from the merged spans to the plays.
 part of streaks
 
+// Whether `left` is the last second of a span, and `arrived` is when the listener was next seen.
+spec fn is_between_spans(
+  spans: [Span],
+  left: ClockTime,
+  arrived: ClockTime,
+  now: ClockTime,
+) -> Bool {
+  any i in 0..spans.size {
+    spans[i].end == left.instant + 1
+      and spans[i].offset == left.offset
+      and if i + 1 < spans.size {
+        spans[i + 1].start == arrived.instant and spans[i + 1].offset == arrived.offset
+      } else {
+        arrived == now
+      }
+  }
+}
+
+proof fn jumps_are_between_spans(spans: [Span], plays: [Play], now: ClockTime) {
+  require timeline.is_timeline(spans, plays, now.instant)
+
+  claim every left: ClockTime, arrived: ClockTime {
+    if is_jump(left, arrived, plays, now) { is_between_spans(spans, left, arrived, now) }
+  } by {
+    jump_is_between_spans(spans, left, arrived, plays, now)
+  }
+}
+
 proof fn jump_is_between_spans(
   spans: [Span],
   left: ClockTime,
@@ -10,15 +38,7 @@ proof fn jump_is_between_spans(
 ) {
   require timeline.is_timeline(spans, plays, now.instant), is_jump(left, arrived, plays, now)
 
-  claim any i in 0..spans.size {
-    spans[i].end == left.instant + 1
-      and spans[i].offset == left.offset
-      and if i + 1 < spans.size {
-        spans[i + 1].start == arrived.instant and spans[i + 1].offset == arrived.offset
-      } else {
-        arrived == now
-      }
-  }
+  claim is_between_spans(spans, left, arrived, now)
 
   prove every i in 0..spans.size {
     every j in i + 1..spans.size { spans[i].end <= spans[j].start }

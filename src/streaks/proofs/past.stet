@@ -36,6 +36,12 @@ proof fn past_date_is_as_good(
   }
 }
 
+spec fn worth_alike_before(one: [Day], other: [Day], from: Int) -> Bool {
+  every date in min(first_date(one), first_date(other))..from {
+    worth(status_on(other, date)) == worth(status_on(one, date))
+  }
+}
+
 proof fn past_adds_up_alike(
   rules: Rules,
   changed: Rules,
@@ -45,10 +51,9 @@ proof fn past_adds_up_alike(
   until: Int,
 ) {
   require adds_up(before, rules), adds_up(after, changed), rules.agree_before(changed, from)
-  require until < from, skip_alike_before(before, after, from)
-  require every date: Int {
-    date >= from or worth(status_on(after, date)) == worth(status_on(before, date))
-  }
+  require until < from,
+    skip_alike_before(before, after, from),
+    worth_alike_before(before, after, from)
 
   claim status_on(after, until) == status_on(before, until)
   claim streak_on(after, until) == streak_on(before, until)
@@ -57,6 +62,7 @@ proof fn past_adds_up_alike(
 
   if until >= min(first_date(before), first_date(after)) {
     past_adds_up_alike(rules, changed, before, after, from, until - 1)
+    one_date(before, rules, until)
     one_date(after, changed, until)
   }
 }
@@ -74,10 +80,8 @@ proof fn past_days_match(
 
   claim match_before(before, after, from)
 
-  prove every date: Int {
-    if date < from {
-      worth(status_on(after, date)) == worth(status_on(before, date))
-    }
+  prove every date in min(first_date(before), first_date(after))..from {
+    worth(status_on(after, date)) == worth(status_on(before, date))
   } by {
     past_date_is_as_good(rules, changed, plays, now, before, after, from, date)
     past_date_is_as_good(changed, rules, plays, now, after, before, from, date)
