@@ -3,9 +3,13 @@ import time { DayNumber, Offset }
 
 pub const seconds_per_day = 86_400
 
-// Seconds since 1970 in UTC. The range is a day short of the years 0 to 9999 at each end, so that
-// an instant has a date on every clock.
-pub type Instant = Int where -62_167_132_800 <= it <= 253_402_214_399
+// These are a day short of the years 0 to 9999 at each end, so that an instant has a date on every
+// clock.
+pub const first_instant = -62_167_132_800  // 0000-01-02T00:00:00Z
+const last_instant = 253_402_214_399       // 9999-12-30T23:59:59Z
+
+// Seconds since 1970 in UTC.
+pub type Instant = Int where first_instant <= it <= last_instant
 
 // An instant, and how many minutes east of UTC the listener's clock was then.
 // It's written as in RFC 3339: 2027-01-07T21:30:00-08:00.
