@@ -8,32 +8,92 @@ pub proof fn totals_add_up(spans: [Span], plays: [Play], now: Instant) {
   claim every date: DayNumber {
     spans.sum(span => tally.seconds_on(span, date)) == seconds_heard(plays, now, date)
   } by {
-    first_spans_add_up(spans, plays, now, date, spans.size)
+    total_adds_up(spans, plays, now, date)
   }
 }
 
-// The first spans hold all that was heard before the next one starts.
-proof fn first_spans_add_up(spans: [Span], plays: [Play], now: Instant, date: Int, count: Int) {
+pub proof fn shares_add_up(spans: [Span], plays: [Play], now: Instant) {
+  require is_timeline(spans, plays, now), has_devices_of(spans, plays)
+
+  claim every date: DayNumber, name: Text {
+    share = devices.share(spans, date, name)
+    share == seconds_credited(plays, now, date, name)
+      and if share > 0 { has_played(plays, now, date, name) }
+  } by {
+    share_adds_up(spans, plays, now, date, name)
+  }
+}
+
+proof fn total_adds_up(spans: [Span], plays: [Play], now: Instant, date: Int) {
+  require is_timeline(spans, plays, now)
+
+  claim spans.sum(span => tally.seconds_on(span, date)) == seconds_heard(plays, now, date)
+
+  prove every span in spans {
+    tally.seconds_on(span, date) == seconds_between(plays, span.start, span.end, date)
+  } by {
+    one_clock_adds_up(plays, span.start, span.end, span.offset, date)
+  }
+
+  first_spans_add_up(
+    spans,
+    plays,
+    now,
+    second => counts_toward(plays, second, date),
+    span => tally.seconds_on(span, date),
+    spans.size,
+  )
+}
+
+proof fn share_adds_up(spans: [Span], plays: [Play], now: Instant, date: Int, name: Str) {
+  require is_timeline(spans, plays, now), has_devices_of(spans, plays)
+
+  claim devices.share(spans, date, name) == seconds_credited(plays, now, date, name)
+
+  prove every span in spans {
+    range_list(span.start, span.end).count(second => goes_to(plays, second, date, name))
+      == if span.device == name { tally.seconds_on(span, date) } else { 0 }
+  } by {
+    span_is_credited(plays, span, date, name)
+  }
+
+  first_spans_add_up(
+    spans,
+    plays,
+    now,
+    second => goes_to(plays, second, date, name),
+    span => if span.device == name { tally.seconds_on(span, date) } else { 0 },
+    spans.size,
+  )
+}
+
+// The first spans hold all that was played before the next one starts. So any kind of played second
+// can be counted a span at a time.
+proof fn first_spans_add_up(
+  spans: [Span],
+  plays: [Play],
+  now: Instant,
+  is_counted: fn(Int) -> Bool,
+  counted_in: fn(Span) -> Int,
+  count: Int,
+) {
   require is_timeline(spans, plays, now), 0 <= count <= spans.size
+  require every second in first_instant..now { is_played(plays, second) or not is_counted(second) }
+  require every span in spans {
+    counted_in(span) == range_list(span.start, span.end).count(is_counted)
+  }
 
   spec until = if count < spans.size { spans[count].start } else { now }
-  claim spans[..count].sum(span => tally.seconds_on(span, date))
-    == seconds_heard(plays, until, date)
+  claim spans[..count].sum(counted_in) == range_list(first_instant, until).count(is_counted)
 
   spec from = if count > 0 { spans[count - 1].end } else { first_instant }
-  silence_adds_nothing(plays, from, until, date)
+  prove every second in from..until { not is_played(plays, second) }
+  prove range_list(from, until).count(is_counted) == 0
+  splits(is_counted, first_instant, from, until)
   if count > 0 {
-    spec span = spans[count - 1]
-    first_spans_add_up(spans, plays, now, date, count - 1)
-    one_clock_adds_up(plays, span.start, span.end, span.offset, date)
-    splits(plays, first_instant, span.start, span.end, date)
+    first_spans_add_up(spans, plays, now, is_counted, counted_in, count - 1)
+    splits(is_counted, first_instant, spans[count - 1].start, from)
   }
-}
-
-proof fn silence_adds_nothing(plays: [Play], from: Int, until: Int, date: Int) {
-  require every second in from..until { not is_played(plays, second) }
-
-  claim seconds_between(plays, from, until, date) == 0
 }
 
 proof fn one_clock_adds_up(plays: [Play], from: Int, until: Int, offset: Int, date: Int) {
@@ -51,11 +111,24 @@ proof fn one_clock_adds_up(plays: [Play], from: Int, until: Int, offset: Int, da
   }
 }
 
-proof fn splits(plays: [Play], from: Int, middle: Int, until: Int, date: Int) {
+proof fn span_is_credited(plays: [Play], span: Span, date: Int, name: Str) {
+  require has_devices_of([span], plays)
+
+  claim range_list(span.start, span.end).count(second => goes_to(plays, second, date, name))
+    == if span.device == name { tally.seconds_on(span, date) } else { 0 }
+
+  one_clock_adds_up(plays, span.start, span.end, span.offset, date)
+  prove every second in span.start..span.end {
+    goes_to(plays, second, date, name)
+      == (span.device == name and counts_toward(plays, second, date))
+  }
+}
+
+proof fn splits(is_counted: fn(Int) -> Bool, from: Int, middle: Int, until: Int) {
   require from <= middle <= until
 
-  claim seconds_between(plays, from, until, date)
-    == seconds_between(plays, from, middle, date) + seconds_between(plays, middle, until, date)
+  claim range_list(from, until).count(is_counted)
+    == range_list(from, middle).count(is_counted) + range_list(middle, until).count(is_counted)
 }
 
 // Late plays can only take seconds from a date by overlapping a play on another clock.
@@ -104,7 +177,7 @@ pub proof fn waiting_adds_nothing(plays: [Play], now: Instant, later: Int, date:
 
   claim seconds_heard(plays, later, date) == seconds_heard(plays, now, date)
 
-  splits(plays, first_instant, now, later, date)
+  splits(second => counts_toward(plays, second, date), first_instant, now, later)
 }
 
 pub proof fn playing_adds_its_seconds(plays: [Play], next: Play) {
@@ -120,64 +193,4 @@ pub proof fn playing_adds_its_seconds(plays: [Play], next: Play) {
   }
 
   one_clock_adds_up(all, now, now + next.seconds, next.start.offset, today)
-}
-
-pub proof fn shares_add_up(spans: [Span], plays: [Play], now: Instant) {
-  require is_timeline(spans, plays, now), has_devices_of(spans, plays)
-
-  claim every date: DayNumber, name: Text {
-    share = devices.share(spans, date, name)
-    share == seconds_credited(plays, now, date, name)
-      and if share > 0 { has_played(plays, now, date, name) }
-  } by {
-    first_shares_add_up(spans, plays, now, date, name, spans.size)
-  }
-}
-
-proof fn first_shares_add_up(
-  spans: [Span],
-  plays: [Play],
-  now: Instant,
-  date: Int,
-  name: Str,
-  count: Int,
-) {
-  require is_timeline(spans, plays, now), has_devices_of(spans, plays), 0 <= count <= spans.size
-
-  spec until = if count < spans.size { spans[count].start } else { now }
-  claim devices.share(spans[..count], date, name) == seconds_credited(plays, until, date, name)
-
-  spec from = if count > 0 { spans[count - 1].end } else { first_instant }
-  silence_credits_nothing(plays, from, until, date, name)
-  if count > 0 {
-    first_shares_add_up(spans, plays, now, date, name, count - 1)
-    span_is_credited(plays, spans[count - 1], spans[count - 1].end, date, name)
-  }
-}
-
-proof fn silence_credits_nothing(plays: [Play], from: Instant, until: Int, date: Int, name: Str) {
-  require from <= until, every second in from..until { not is_played(plays, second) }
-
-  claim seconds_credited(plays, until, date, name) == seconds_credited(plays, from, date, name)
-  decreases until - from
-
-  if from < until { silence_credits_nothing(plays, from, until - 1, date, name) }
-}
-
-proof fn span_is_credited(plays: [Play], span: Span, until: Int, date: Int, name: Str) {
-  require has_devices_of([span], plays), span.start <= until <= span.end
-
-  spec shift = span.offset * 60
-  spec heard =
-    max(0, min(until + shift, (date + 1) * 86_400) - max(span.start + shift, date * 86_400))
-  claim seconds_credited(plays, until, date, name)
-    == seconds_credited(plays, span.start, date, name) + if span.device == name { heard } else { 0 }
-
-  decreases until - span.start
-
-  if span.start < until {
-    span_is_credited(plays, span, until - 1, date, name)
-    prove goes_to(plays, until - 1, date, name)
-      == (span.device == name and date_shown(until - 1, span.offset) == date)
-  }
 }
