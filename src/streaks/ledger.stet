@@ -1,6 +1,4 @@
 // Counts the streak, and earns and spends tokens, one date at a time.
-part fairness
-
 import time { DayNumber }
 import ./calendar { Mark }
 import ./rulebook { Count, Rules, TokenRules }

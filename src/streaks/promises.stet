@@ -1,6 +1,38 @@
 // Rules that compare two reports, proved for all plays and times.
 part of streaks
 
+// Earning dates that weren't earned, or being excused dates that fell short, never leaves a
+// listener with a shorter streak, a shorter longest streak or fewer tokens, on any date. This holds
+// of any days that add up, as those of every report do, and `upload` relies on it.
+pub proof fn earning_more_never_hurts(before: [Day], after: [Day], rules: Rules, date: Int) {
+  require adds_up(before, rules), adds_up(after, rules), no_date_is_worse(before, after)
+
+  claim streak_on(after, date) >= streak_on(before, date)
+  claim longest_on(after, date) >= longest_on(before, date)
+  claim savings_on(after, date, rules).tokens >= savings_on(before, date, rules).tokens
+
+  no_worse_off(before, after, rules, date)
+  prove every i in 0..days_until(before, date) { before[i].streak <= longest_on(after, date) } by {
+    no_worse_off(before, after, rules, first_date(before) + i)
+  }
+}
+
+// When a date that took a token turns out to need none, the listener has that token again. Until
+// they next fall short they stay a token ahead, or else have been full since.
+pub proof fn token_is_returned(before: [Day], after: [Day], rules: Rules, date: Int, until: Int) {
+  require adds_up(before, rules), adds_up(after, rules), no_date_is_worse(before, after)
+  require status_on(before, date) == :covered, status_on(after, date) is :earned | :skipped
+  require date <= until, every later in date + 1..until + 1 { worth(status_on(before, later)) > 0 }
+
+  spec tokens = savings_on(after, until, rules).tokens
+  claim tokens_on(after, date) > tokens_on(before, date)
+  claim tokens > savings_on(before, until, rules).tokens
+    or rules.is_full_between(date, min(until + 1, first_date(after) + after.size), tokens)
+
+  stays_a_token_ahead(before, after, rules, date, date)
+  stays_a_token_ahead(before, after, rules, date, until)
+}
+
 // Neither the order of plays nor sending them again changes any date's seconds. Nor does it change
 // the streaks or the tokens of a listener whose clocks are less than 9 hours apart.
 pub proof fn order_and_repeats_change_nothing(

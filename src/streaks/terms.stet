@@ -112,6 +112,46 @@ pub spec fn tokens_on(days: [Day], date: Int) -> Int {
   days.get(date - first_date(days))?.tokens else 0
 }
 
+// Returns how many of the days are on or before this date.
+pub spec fn days_until(days: [Day], date: Int) -> Int {
+  max(0, min(date + 1 - first_date(days), days.size))
+}
+
+pub spec fn streak_on(days: [Day], date: Int) -> Int { streak_after(days, days_until(days, date)) }
+
+pub spec fn savings_on(days: [Day], date: Int, rules: Rules) -> Savings {
+  savings_after(days, days_until(days, date), rules)
+}
+
+// Returns the longest streak up to this date.
+pub spec fn longest_on(days: [Day], date: Int) -> Int {
+  days[..days_until(days, date)].map(day => day.streak).max() else 0
+}
+
+// Ranks how a date went. Whether there was a token for it makes no difference.
+pub spec fn worth(status: Status) -> Int {
+  match status {
+    :earned => 2
+    :skipped | :open => 1
+    :covered | :missed => 0
+  }
+}
+
+// Whether each date went at least as well in `after` as in `before`.
+pub spec fn no_date_is_worse(before: [Day], after: [Day]) -> Bool {
+  every date in start_of_both(before, after)..end_of_both(before, after) {
+    worth(status_on(after, date)) >= worth(status_on(before, date))
+  }
+}
+
+pub spec fn start_of_both(before: [Day], after: [Day]) -> Int {
+  min(first_date(before), first_date(after))
+}
+
+pub spec fn end_of_both(before: [Day], after: [Day]) -> Int {
+  max(first_date(before) + before.size, first_date(after) + after.size)
+}
+
 // Whether each date that was skipped still is, or else is earned.
 pub spec fn keeps_skips(before: [Day], after: [Day]) -> Bool {
   every day in before {

@@ -9,17 +9,6 @@ spec fn is_sound(days: [Day], rules: Rules, today: Int) -> Bool {
   }
 }
 
-// Returns how many of the days are on or before this date.
-spec fn days_until(days: [Day], date: Int) -> Int {
-  max(0, min(date + 1 - first_date(days), days.size))
-}
-
-spec fn streak_on(days: [Day], date: Int) -> Int { streak_after(days, days_until(days, date)) }
-
-spec fn savings_on(days: [Day], date: Int, rules: Rules) -> Savings {
-  savings_after(days, days_until(days, date), rules)
-}
-
 // Whether these savings have `extra` more tokens than the other and as much progress, or more
 // tokens yet. No amount of progress is worth more than one token, whatever the price becomes.
 spec fn Savings.leads_by(self, other: Savings, extra: Int) -> Bool {
@@ -30,14 +19,6 @@ spec fn Savings.leads_by(self, other: Savings, extra: Int) -> Bool {
 // Only a streak has savings.
 spec fn Savings.fits(self, streak: Int) -> Bool {
   streak >= 0 and @tokens >= 0 and @progress >= 0 and (streak > 0 or @tokens + @progress == 0)
-}
-
-spec fn worth(status: Status) -> Int {
-  match status {
-    :earned => 2
-    :skipped | :open => 1
-    :covered | :missed => 0
-  }
 }
 
 proof fn stays_in_bounds(days: [Day], rules: Rules, count: Int) {
@@ -72,28 +53,25 @@ proof fn one_date(days: [Day], rules: Rules, date: Int) {
 
 proof fn no_worse_off(before: [Day], after: [Day], rules: Rules, until: Int) {
   require adds_up(before, rules), adds_up(after, rules)
-  require every date in min(first_date(before), first_date(after))..until + 1 {
+  require every date in start_of_both(before, after)..until + 1 {
     worth(status_on(after, date)) >= worth(status_on(before, date))
   }
 
   claim streak_on(after, until) >= streak_on(before, until)
   claim savings_on(after, until, rules).leads_by(savings_on(before, until, rules), 0)
-  decreases max(0, until + 1 - min(first_date(before), first_date(after)))
+  decreases max(0, until + 1 - start_of_both(before, after))
 
-  if until >= min(first_date(before), first_date(after)) {
+  if until >= start_of_both(before, after) {
     no_worse_off(before, after, rules, until - 1)
     one_date(before, rules, until)
   }
 }
 
-proof fn loses_nothing(before: [Day], after: [Day], rules: Rules, today: Int, until: Int) {
+proof fn loses_nothing(before: [Day], after: [Day], rules: Rules, today: Int) {
   require is_sound(before, rules, today), is_sound(after, rules, today)
   require keeps_earnings(before, after), keeps_skips(before, after)
 
-  claim streak_on(after, until) >= streak_on(before, until)
-  claim savings_on(after, until, rules).leads_by(savings_on(before, until, rules), 0)
-
-  no_worse_off(before, after, rules, until)
+  claim no_date_is_worse(before, after)
 }
 
 spec fn has_totals(report: Report) -> Bool {
@@ -111,10 +89,6 @@ spec fn is_an_improvement(before: Report, after: Report, rules: Rules, today: In
     and keeps_skips(before.days, after.days)
 }
 
-spec fn end_of_both(before: [Day], after: [Day]) -> Int {
-  max(first_date(before) + before.size, first_date(after) + after.size)
-}
-
 proof fn never_hurts(before: Report, after: Report, rules: Rules, today: Int) {
   require is_an_improvement(before, after, rules, today)
 
@@ -122,24 +96,14 @@ proof fn never_hurts(before: Report, after: Report, rules: Rules, today: Int) {
   claim after.longest_streak >= before.longest_streak
   claim after.tokens >= before.tokens
 
-  loses_nothing(before.days, after.days, rules, today, end_of_both(before.days, after.days))
-  prove every i in 0..before.days.size { before.days[i].streak <= after.longest_streak } by {
-    loses_nothing(before.days, after.days, rules, today, first_date(before.days) + i)
-  }
+  loses_nothing(before.days, after.days, rules, today)
+  earning_more_never_hurts(before.days, after.days, rules, end_of_both(before.days, after.days))
 }
 
 // From the date whose token came back, the listener is a token ahead or has been full, until they
 // fall short.
-proof fn stays_a_token_ahead(
-  before: [Day],
-  after: [Day],
-  rules: Rules,
-  today: Int,
-  date: Int,
-  until: Int,
-) {
-  require is_sound(before, rules, today), is_sound(after, rules, today)
-  require keeps_earnings(before, after), keeps_skips(before, after)
+proof fn stays_a_token_ahead(before: [Day], after: [Day], rules: Rules, date: Int, until: Int) {
+  require adds_up(before, rules), adds_up(after, rules), no_date_is_worse(before, after)
   require status_on(before, date) == :covered, status_on(after, date) is :earned | :skipped
   require date <= until, every later in date + 1..until + 1 { worth(status_on(before, later)) > 0 }
 
@@ -152,9 +116,9 @@ proof fn stays_a_token_ahead(
   one_date(before, rules, until)
   one_date(after, rules, until)
   if until == date {
-    loses_nothing(before, after, rules, today, date - 1)
+    no_worse_off(before, after, rules, date - 1)
   } else {
-    stays_a_token_ahead(before, after, rules, today, date, until - 1)
+    stays_a_token_ahead(before, after, rules, date, until - 1)
   }
 }
 
@@ -169,10 +133,10 @@ proof fn token_comes_back(before: Report, after: Report, rules: Rules, today: In
   }
 
   spec (was, now) = (before.days, after.days)
-  stays_a_token_ahead(was, now, rules, today, date, date)
+  loses_nothing(was, now, rules, today)
+  token_is_returned(was, now, rules, date, date)
   if never_falls_short_after(was, date) {
-    spec end = end_of_both(was, now)
-    stays_a_token_ahead(was, now, rules, today, date, end)
+    token_is_returned(was, now, rules, date, end_of_both(was, now))
   }
 }
 

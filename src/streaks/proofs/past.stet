@@ -37,7 +37,7 @@ proof fn past_date_is_as_good(
 }
 
 spec fn worth_alike_before(one: [Day], other: [Day], from: Int) -> Bool {
-  every date in min(first_date(one), first_date(other))..from {
+  every date in start_of_both(one, other)..from {
     worth(status_on(other, date)) == worth(status_on(one, date))
   }
 }
@@ -58,9 +58,9 @@ proof fn past_adds_up_alike(
   claim status_on(after, until) == status_on(before, until)
   claim streak_on(after, until) == streak_on(before, until)
   claim savings_on(after, until, changed) == savings_on(before, until, rules)
-  decreases max(0, until + 1 - min(first_date(before), first_date(after)))
+  decreases max(0, until + 1 - start_of_both(before, after))
 
-  if until >= min(first_date(before), first_date(after)) {
+  if until >= start_of_both(before, after) {
     past_adds_up_alike(rules, changed, before, after, from, until - 1)
     one_date(before, rules, until)
     one_date(after, changed, until)
@@ -80,7 +80,7 @@ proof fn past_days_match(
 
   claim match_before(before, after, from)
 
-  prove every date in min(first_date(before), first_date(after))..from {
+  prove every date in start_of_both(before, after)..from {
     worth(status_on(after, date)) == worth(status_on(before, date))
   } by {
     past_date_is_as_good(rules, changed, plays, now, before, after, from, date)
