@@ -1,10 +1,11 @@
 // Works out the dates that a listener has lived through, and how each one went.
 import time { DayNumber }
 import ./clock { ClockTime }
-import ./timeline { Span }
 import ./rulebook { Rules }
+import ./skips
 import ./tally
-import ./travel { Crossing, Passage }
+import ./timeline { Span }
+import ./travel { Journey }
 
 // A date is open if it's neither earned nor skipped, but isn't over yet.
 pub type Mark = earned | skipped | missed | open
@@ -14,7 +15,7 @@ pub data Calendar {
   rules: read Rules,
   seconds: Map<DayNumber, Int>,
   earned: Set<DayNumber>,
-  trips: List<Crossing>,
+  journeys: List<Journey>,
   skipped: Set<DayNumber>,
 }
 
@@ -41,10 +42,10 @@ pub fn Calendar.new(spans: [Span], now: ClockTime, rules: Rules) -> Calendar {
     result.mark(latest.last_date() + 1) is :earned | :skipped
   }
 
-  claim result.trips == travel.crossings(spans, now)
+  claim result.journeys == travel.find_journeys(spans, now)
   claim result.skipped.is_empty() or travel.has_distant_clocks(spans, now)
-  claim result.skipped.size <= travel.crossings(spans, now).size
-  claim result.skips_fairly(travel.crossings(spans, now))
+  claim result.skipped.size <= result.journeys.size
+  claim skips.are_fair(result.skipped, result.journeys, result.earned, result.today)
 
   // Skips are chosen by the same minimums that `mark` goes by.
   claim every date: DayNumber { result.earned.has(date) == (result.mark(date) == :earned) }
@@ -70,38 +71,22 @@ pub fn Calendar.new(spans: [Span], now: ClockTime, rules: Rules) -> Calendar {
     earned.has(date) == ((seconds.get(date) else 0) >= rules.minimum_in_force(date))
   }
 
-  trips = travel.crossings(spans, now)
-  skipped = travel.skipped_dates(trips, earned, now.date())
+  journeys = travel.find_journeys(spans, now)
+  skipped = skips.skipped_dates(journeys, earned, now.date())
 
-  prove every trip in trips {
-    trip.journey.arrived == now.date() or (seconds.get(trip.journey.arrived) else 0) > 0
+  prove every journey in journeys {
+    journey.whole.arrived == now.date() or (seconds.get(journey.whole.arrived) else 0) > 0
   }
 
-  prove every trip in trips {
-    trip.jump.arrived == now.date() or (seconds.get(trip.jump.arrived) else 0) > 0
+  prove every journey in journeys {
+    journey.jump.arrived == now.date() or (seconds.get(journey.jump.arrived) else 0) > 0
   }
 
   prove every date in skipped {
     date >= now.date() or any seen: DayNumber { seen <= date and (seconds.get(seen) else 0) > 0 }
   }
 
-  Calendar { today: now.date(), rules, seconds, earned, trips, skipped }
-}
-
-// Whether each skipped date is on a journey that passed over no missed date with a better right.
-pub spec fn Calendar.skips_fairly(self, trips: [Crossing]) -> Bool {
-  every date in @skipped {
-    any trip in trips {
-      (trip.jump.includes(date) or (trip.journey.includes(date) and @misses_none_of(trip.jump)))
-        and (date < @today or @misses_none_of(trip.journey))
-    }
-  }
-}
-
-pub spec fn Calendar.misses_none_of(self, passage: Passage) -> Bool {
-  every date: DayNumber {
-    if passage.includes(date) { @mark(date) != :missed }
-  }
+  Calendar { today: now.date(), rules, seconds, earned, journeys, skipped }
 }
 
 proof fn seen_dates_have_seconds(spans: [Span], date: Int) {

@@ -3,10 +3,10 @@ import random
 import time { Date }
 import ./helpers { at, daily, date, play, statuses, token_a_week, token_every }
 import ./histories { Grain, History, random_history }
-import ./timeline
 import ./streaks {
   Change, Changes, ClockTime, Length, NextMinimum, Report, Rules, TokenRules, report, upload,
 }
+import ./timeline
 import ./travel
 
 const noon = "12:00:00Z"
@@ -176,8 +176,8 @@ test "the next minimum is the first after today that differs from today's" {
 
 // Whether some journey has a date before this one, and another that isn't.
 fn History.is_traveling_at(self, from: Date) -> Bool {
-  travel.crossings(timeline.merge(@plays, @now.instant), @now).any(trip => {
-    (left, arrived) = (trip.journey.left, trip.journey.arrived)
+  travel.find_journeys(timeline.merge(@plays, @now.instant), @now).any(journey => {
+    (left, arrived) = (journey.whole.left, journey.whole.arrived)
     min(left, arrived) < from.day_number() <= max(left, arrived)
   })
 }

@@ -1,8 +1,8 @@
 // Divides a date's listening among the devices that it came from.
 import time { DayNumber }
 import ./clock
-import ./timeline { Span }
 import ./tally
+import ./timeline { Span }
 
 // A device, and the seconds of one date's total that it played.
 pub data Device { name: Text, seconds: Int }

@@ -5,8 +5,8 @@ part proofs/seconds
 import time { DayNumber }
 import ./clock { Instant, first_instant }
 import ./devices
-import ./timeline { Play, Span, has_devices_of, is_on_clock, is_played, is_timeline }
 import ./tally
+import ./timeline { Play, Span, has_devices_of, is_on_clock, is_played, is_timeline }
 
 // Returns the date that a clock with this offset shows during this second.
 pub spec fn date_shown(second: Int, offset: Int) -> Int { (second + offset * 60).floor_div(86_400) }

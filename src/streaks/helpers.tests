@@ -1,8 +1,8 @@
 // The rules, plays and shorthand that the tests share.
 import time
 import ./clock { ClockTime }
-import ./timeline { Play, Seconds, Span }
 import ./streaks { Report, Rules, Status, TokenRules }
+import ./timeline { Play, Seconds, Span }
 
 // A minimum of ten minutes, and a token for this many earned days.
 pub fn token_every(days_per_token: Int, max_held: Int = 2) -> Rules {

@@ -4,6 +4,7 @@ import ./calendar { Calendar }
 import ./clock { ClockTime }
 import ./ledger { Standing }
 import ./rulebook { Count }
+import ./skips
 import ./timeline { Span }
 import ./travel
 
@@ -27,7 +28,7 @@ pub fn date_at_stake(lived: Calendar, spans: [Span], now: ClockTime) -> DayNumbe
   }
 
   // Without a jump, it can only be today.
-  claim if lived.trips.is_empty()
+  claim if lived.journeys.is_empty()
       and lived.skipped.is_empty()
       and not travel.has_distant_clocks(spans, now) {
     result == if lived.earned.has(lived.today) { none } else { lived.today }
@@ -36,11 +37,11 @@ pub fn date_at_stake(lived: Calendar, spans: [Span], now: ClockTime) -> DayNumbe
   // Until a traveler plays something on their new clock, each midnight makes their journey look a
   // date longer.
   tonight = if spans.last()?.offset != now.offset and now.midnight() is some(midnight) {
-    travel.skipped_dates(travel.crossings(spans, midnight), lived.earned, lived.today + 1)
+    skips.skipped_dates(travel.find_journeys(spans, midnight), lived.earned, lived.today + 1)
   } else {
-    travel.skipped_dates(lived.trips, lived.earned, lived.today + 1)
+    skips.skipped_dates(lived.journeys, lived.earned, lived.today + 1)
   }
 
-  if travel.needs_excuse(lived.today, lived.earned, tonight) { return lived.today }
+  if skips.needs_excuse(lived.today, lived.earned, tonight) { return lived.today }
   lived.skipped.keys().first_where(date => date < lived.today and not tonight.has(date))
 }

@@ -11,8 +11,9 @@ import ./devices
 import ./heard { seconds_heard }
 import ./ledger { Standing }
 import ./outlook
-import ./timeline { Span, is_on_clock, is_played }
 import ./rulebook { Count }
+import ./skips
+import ./timeline { Span, is_on_clock, is_played }
 import ./travel
 
 pub type Change = rulebook.Change
@@ -138,13 +139,14 @@ pub fn report(rules: Rules, plays: [Play], now: ClockTime) -> Report {
 
   claim if result.days.any(day => day.status == :skipped) { has_distant_clocks(plays, now) }
 
-  // One jump excuses one date at most. The claims of `crossings` limit how many jumps there are.
-  spec trips = travel.crossings(timeline.merge(plays, now.instant), now)
-  claim result.days.count(day => day.status == :skipped) <= trips.size
+  // One jump excuses one date at most. The claims of `find_journeys` limit how many jumps there
+  // are.
+  spec journeys = travel.find_journeys(timeline.merge(plays, now.instant), now)
+  claim result.days.count(day => day.status == :skipped) <= journeys.size
 
   // The listener never pays for a date of a jump while its skip goes elsewhere, nor for a date of
   // a journey while its skip goes to one that isn't over.
-  claim skips_fairly(result.days, trips, now.date())
+  claim skips_fairly(result.days, journeys, now.date())
 
   // A skipped date costs nothing.
   claim every i in 1..result.days.size {
@@ -204,7 +206,7 @@ pub fn report(rules: Rules, plays: [Play], now: ClockTime) -> Report {
     spans_have_the_clocks_of_plays(spans, plays, now)
     replay_adds_up(days, marks, standings, rules)
     skipped_days_are_counted(days, lived.skipped)
-    days_skip_fairly(days, lived, trips)
+    days_skip_fairly(days, lived)
   }
 
   Report {
@@ -292,7 +294,7 @@ pub fn upload(rules: Rules, known: [Play], late: [Play], now: ClockTime) -> Uplo
   Upload { report: after, tokens_returned }
 }
 
-// A late play wins a token back by earning its date, or by showing that a trip skipped it.
+// A late play wins a token back by earning its date, or by showing that a journey skipped it.
 fn dates_returned(before: [Day], after: [Day]) -> List<Date> {
   proved require is_run_of_dates(before, first_date(before))
   proved require is_run_of_dates(after, first_date(after))

@@ -76,16 +76,13 @@ pub spec fn has_distant_clocks(plays: [Play], now: ClockTime) -> Bool {
   }
 }
 
-// Whether each skipped date is on some journey, is one of its jump's own dates unless those cost
-// nothing, and is over unless the whole journey costs nothing.
-pub spec fn skips_fairly(days: [Day], trips: [travel.Crossing], today: Int) -> Bool {
+// Whether some journey may excuse each of the skipped days.
+pub spec fn skips_fairly(days: [Day], journeys: [travel.Journey], today: Int) -> Bool {
   every day in days {
     date = day.date.day_number()
     if day.status == :skipped {
-      any trip in trips {
-        (trip.jump.includes(date)
-            or (trip.journey.includes(date) and costs_nothing(trip.jump, days)))
-          and (date < today or costs_nothing(trip.journey, days))
+      any journey in journeys {
+        skips.may_excuse(journey, date, today, passage => costs_nothing(passage, days))
       }
     }
   }

@@ -1,4 +1,4 @@
-// Finds the dates that a listener skipped by traveling.
+// Finds a listener's jumps, and the journey around each. skips.stet picks the dates they excuse.
 //
 // A clock that jumps forward by 9 hours or more takes a date out of the calendar. Plays only show
 // that it jumped somewhere between two of them, so the listener gets the benefit of the doubt.
@@ -17,10 +17,14 @@ const max_stopover_seconds = 24 * 60 * 60
 // The last date seen on an old clock, and the first one seen on a new clock.
 pub data Passage { left: DayNumber, arrived: DayNumber }
 
-// `jump` is the fewest legs that add up to 9 hours. `journey` takes in the legs around them too,
-// since the date may have been lost on any of those.
-pub data Crossing { jump: Passage, journey: Passage }
-  where journey.left <= jump.left and jump.arrived <= journey.arrived
+pub spec fn Passage.includes(self, date: Int) -> Bool {
+  date == @left or date == @arrived or @left < date < @arrived
+}
+
+// A leg is one change of clock, and `jump` is the fewest legs that add up to 9 hours. `whole` takes
+// in the legs around them too, since the date may have been lost on any of those.
+pub data Journey { jump: Passage, whole: Passage }
+  where whole.left <= jump.left and jump.arrived <= whole.arrived
 
 // A clock that the listener has lately left, their last date on it, and when they were next seen.
 data Departure { offset: Offset, date: DayNumber, landed: Instant }
@@ -48,36 +52,36 @@ pub spec fn was_seen(date: Int, spans: [Span], now: ClockTime) -> Bool {
   date == now.date() or any span in spans { date == span.first_date() or date == span.last_date() }
 }
 
-// Returns the crossings in a timeline, including one since its last span.
-pub fn crossings(spans: [Span], now: ClockTime) -> List<Crossing> {
+// Returns the journeys in a timeline, including one since its last span.
+pub fn find_journeys(spans: [Span], now: ClockTime) -> List<Journey> {
   claim every i in 1..spans.size {
     if spans[i].offset - spans[i - 1].offset >= 540 {
       result.any(
-        trip => trip.jump
+        journey => journey.jump
           == Passage { left: spans[i - 1].last_date(), arrived: spans[i].first_date() }
       )
     }
   }
 
   claim if spans.last() is some(latest) and now.offset - latest.offset >= 540 {
-    result.any(trip => trip.jump == Passage { left: latest.last_date(), arrived: now.date() })
+    result.any(journey => journey.jump == Passage { left: latest.last_date(), arrived: now.date() })
   }
 
-  // Nothing smaller is a crossing, such as summer time or a flight from New York to Paris.
+  // Nothing smaller is a jump, such as summer time or a flight from New York to Paris.
   claim result.is_empty() or has_distant_clocks(spans, now)
 
-  // Each crossing takes 9 hours of its own.
+  // Each jump takes 9 hours of its own.
   claim result.size * 540 <= minutes_forward(spans, now, spans.size)
 
   // A journey runs between dates on which the listener was seen, and its jump ends on one.
-  claim every trip in result {
-    was_seen(trip.journey.left, spans, now) and was_seen(trip.journey.arrived, spans, now)
+  claim every journey in result {
+    was_seen(journey.whole.left, spans, now) and was_seen(journey.whole.arrived, spans, now)
   }
 
-  claim every trip in result { was_seen(trip.jump.arrived, spans, now) }
+  claim every journey in result { was_seen(journey.jump.arrived, spans, now) }
 
   // `departures` are those since the latest jump, and `before_jump` those that led up to it.
-  var found = List<Crossing>(), departures = List<Departure>(), before_jump = List<Departure>()
+  var found = List<Journey>(), departures = List<Departure>(), before_jump = List<Departure>()
   for i, span in spans {
     invariant every from in departures { spans.any(other => other.offset == from.offset) }
     invariant every from in departures { was_seen(from.date, spans, now) }
@@ -99,16 +103,14 @@ pub fn crossings(spans: [Span], now: ClockTime) -> List<Crossing> {
     departures.retain(from => from.can_stop_over(span))
     before_jump.retain(from => from.can_stop_over(span))
     departures.push(Departure { offset: span.offset, date: span.last_date(), landed: next.instant })
-    if departures.last_where(from => skips_a_date(from.offset, next.offset)) is some(origin) {
+    if departures.last_where(from => is_a_jump(from.offset, next.offset)) is some(origin) {
       jump = Passage { left: origin.date, arrived: next.date() }
-      found.push(Crossing { jump, journey: jump })
+      found.push(Journey { jump, whole: jump })
       before_jump = replace(edit departures, [])
     }
 
     for from in before_jump {
-      if skips_a_date(from.offset, next.offset) {
-        found[found.size - 1].widen_journey(from.date, next.date())
-      }
+      if is_a_jump(from.offset, next.offset) { found[found.size - 1].widen(from.date, next.date()) }
     }
   }
 
@@ -120,114 +122,8 @@ fn Departure.can_stop_over(self, span: Span) -> Bool {
   span.offset != @offset and span.end - @landed <= max_stopover_seconds
 }
 
-fn Crossing.widen_journey(edit self, left: DayNumber, arrived: DayNumber) {
-  @journey = Passage { left: min(@journey.left, left), arrived: max(@journey.arrived, arrived) }
+fn Journey.widen(edit self, left: DayNumber, arrived: DayNumber) {
+  @whole = Passage { left: min(@whole.left, left), arrived: max(@whole.arrived, arrived) }
 }
 
-fn skips_a_date(from: Offset, to: Offset) -> Bool { to - from >= min_jump_minutes }
-
-// Returns the dates that the crossings excuse: one each, if it has any that wasn't earned.
-pub fn skipped_dates(trips: [Crossing], earned: Set<DayNumber>, today: Int) -> Set<DayNumber> {
-  // A date that went by between leaving and arriving is excused once it's over, or the first such
-  // if there are more.
-  claim every trip in trips {
-    every date in trip.jump.left + 1..trip.jump.arrived {
-      if date < today and all_earned(earned, trip.jump.left + 1, date) {
-        earned.has(date) or result.has(date)
-      }
-    }
-  }
-
-  // Traveling excuses nothing else.
-  claim result.size <= trips.size
-  claim every date in result {
-    any trip in trips { trip.may_excuse(date, earned, result, today) }
-  }
-
-  var skipped = Set<DayNumber>()
-  for trip in trips {
-    if trip.date_to_skip(earned, skipped, today) is some(date) { skipped.add(date) }
-  }
-
-  skipped
-}
-
-// Whether the date is on this journey, and excusing it passes over none that has a better right.
-pub spec fn Crossing.may_excuse(
-  self,
-  date: Int,
-  earned: Set<DayNumber>,
-  skipped: Set<DayNumber>,
-  today: Int,
-) -> Bool {
-  (@jump.includes(date) or (@journey.includes(date) and @jump.is_settled(earned, skipped, today)))
-    and (date < today or @journey.is_settled(earned, skipped, today))
-}
-
-// Whether each of its dates that's over is earned or skipped.
-pub spec fn Passage.is_settled(
-  self,
-  earned: Set<DayNumber>,
-  skipped: Set<DayNumber>,
-  today: Int,
-) -> Bool {
-  every date: DayNumber {
-    if @includes(date) and date < today { earned.has(date) or skipped.has(date) }
-  }
-}
-
-pub spec fn Passage.includes(self, date: Int) -> Bool {
-  date == @left or date == @arrived or @left < date < @arrived
-}
-
-pub spec fn all_earned(earned: Set<DayNumber>, from: Int, until: Int) -> Bool {
-  every date: DayNumber {
-    if from <= date < until { earned.has(date) }
-  }
-}
-
-// A date that isn't over can still be earned, so it comes after all those that are.
-fn Crossing.date_to_skip(
-  self,
-  earned: Set<DayNumber>,
-  skipped: Set<DayNumber>,
-  today: Int,
-) -> DayNumber? {
-  claim if result is some(date) { @may_excuse(date, earned, skipped, today) }
-  claim every date in @jump.left + 1..min(@jump.arrived, today) {
-    if all_earned(earned, @jump.left + 1, date) and needs_excuse(date, earned, skipped) {
-      result == date
-    }
-  }
-
-  @first_date_where(date => date < today and needs_excuse(date, earned, skipped))
-    else @first_date_where(date => needs_excuse(date, earned, skipped))
-}
-
-// Searches the journey's dates, in the order in which the jump would excuse them.
-fn Crossing.first_date_where(self, is_wanted: fn(DayNumber) -> Bool) -> DayNumber? {
-  for date in @jump.left + 1..@jump.arrived {
-    if is_wanted(date) { return date }
-  }
-
-  // The dates at either end are the jump's own too. Otherwise a song played on the plane would show
-  // that its date was lived, and cost the listener a streak that silence would have kept.
-  if is_wanted(@jump.left) { return @jump.left }
-  if is_wanted(@jump.arrived) { return @jump.arrived }
-
-  // The rest of the journey is searched outward from the jump. So if midnight moves this skip into
-  // the jump, it passes over no date that fell short, which the outlook relies on.
-  for date in reverse @journey.left + 1..@jump.arrived {
-    if is_wanted(date) { return date }
-  }
-
-  for date in @journey.left + 1..@journey.arrived {
-    if is_wanted(date) { return date }
-  }
-
-  [@journey.left, @journey.arrived].first_where(is_wanted)
-}
-
-pub fn needs_excuse(date: DayNumber, earned: Set<DayNumber>, skipped: Set<DayNumber>) -> Bool {
-  not earned.has(date) and not skipped.has(date)
-}
+fn is_a_jump(from: Offset, to: Offset) -> Bool { to - from >= min_jump_minutes }

@@ -76,12 +76,16 @@ proof fn skipped_days_are_counted(days: [Day], skipped: Set<DayNumber>) {
   )
 }
 
-proof fn days_skip_fairly(days: [Day], lived: Calendar, trips: [travel.Crossing]) {
-  require lived.skips_fairly(trips)
+// A passage that's settled in the calendar costs nothing in the report.
+proof fn days_skip_fairly(days: [Day], lived: Calendar) {
+  require skips.are_fair(lived.skipped, lived.journeys, lived.earned, lived.today)
   require every day in days {
-    (if day.status == :skipped { lived.skipped.has(day.date.day_number()) })
-      and if day.status is :covered | :missed { lived.mark(day.date.day_number()) == :missed }
+    date = day.date.day_number()
+    (if day.status == :skipped { lived.skipped.has(date) })
+      and if day.status is :covered | :missed {
+        date < lived.today and not lived.earned.has(date) and not lived.skipped.has(date)
+      }
   }
 
-  claim skips_fairly(days, trips, lived.today)
+  claim skips_fairly(days, lived.journeys, lived.today)
 }
