@@ -17,10 +17,6 @@ const max_stopover_seconds = 24 * 60 * 60
 // The last date seen on an old clock, and the first one seen on a new clock.
 pub data Passage { left: DayNumber, arrived: DayNumber }
 
-pub spec fn Passage.includes(self, date: Int) -> Bool {
-  date == @left or date == @arrived or @left < date < @arrived
-}
-
 // A leg is one change of clock, and `jump` is the fewest legs that add up to 9 hours. `whole` takes
 // in the legs around them too, since the date may have been lost on any of those.
 pub data Journey { jump: Passage, whole: Passage }
@@ -29,31 +25,12 @@ pub data Journey { jump: Passage, whole: Passage }
 // A clock that the listener has lately left, their last date on it, and when they were next seen.
 data Departure { offset: Offset, date: DayNumber, landed: Instant }
 
-// Whether some span's clock is 9 hours or more behind another's, or behind the listener's now.
-pub spec fn has_distant_clocks(spans: [Span], now: ClockTime) -> Bool {
-  any span in spans {
-    now.offset - span.offset >= 540 or any other in spans { other.offset - span.offset >= 540 }
-  }
-}
-
-// Returns the minutes by which the clock went forward after each of the first `count` spans, in
-// all. No change counts for more than 9 hours, so that a large jump is still just one.
-pub spec fn minutes_forward(spans: [Span], now: ClockTime, count: Int) -> Int {
-  if not (0 < count <= spans.size) { return 0 }
-  step = offset_at(spans, now, count) - spans[count - 1].offset
-  minutes_forward(spans, now, count - 1) + step.clamp(0, 540)
-}
-
-spec fn offset_at(spans: [Span], now: ClockTime, i: Int) -> Int {
-  spans.get(i)?.offset else now.offset
-}
-
-pub spec fn was_seen(date: Int, spans: [Span], now: ClockTime) -> Bool {
-  date == now.date() or any span in spans { date == span.first_date() or date == span.last_date() }
-}
+// A jump whose last leg follows the span at `at`, with the departures that led up to that leg.
+data Jump { dates: Passage, at: Size, departures: List<Departure> }
 
 // Returns the journeys in a timeline, including one since its last span.
 pub fn find_journeys(spans: [Span], now: ClockTime) -> List<Journey> {
+  claim terminates
   claim every i in 1..spans.size {
     if spans[i].offset - spans[i - 1].offset >= 540 {
       result.any(
@@ -73,48 +50,115 @@ pub fn find_journeys(spans: [Span], now: ClockTime) -> List<Journey> {
   // Each jump takes 9 hours of its own.
   claim result.size * 540 <= minutes_forward(spans, now, spans.size)
 
-  // A journey runs between dates on which the listener was seen, and its jump ends on one.
+  // A journey and its jump each run between dates on which the listener was seen.
   claim every journey in result {
-    was_seen(journey.whole.left, spans, now) and was_seen(journey.whole.arrived, spans, now)
+    journey.jump.was_seen(spans, now) and journey.whole.was_seen(spans, now)
   }
 
-  claim every journey in result { was_seen(journey.jump.arrived, spans, now) }
-
-  // `departures` are those since the latest jump, and `before_jump` those that led up to it.
-  var found = List<Journey>(), departures = List<Departure>(), before_jump = List<Departure>()
-  for i, span in spans {
-    invariant every from in departures { spans.any(other => other.offset == from.offset) }
-    invariant every from in departures { was_seen(from.date, spans, now) }
-    invariant every from in before_jump { was_seen(from.date, spans, now) }
-    invariant before_jump.is_empty() or not found.is_empty()
-    invariant found.size * 540 <= minutes_forward(spans, now, i)
-    invariant every from in departures {
-      found.size * 540 + min(offset_at(spans, now, i) - from.offset, 540)
-        <= minutes_forward(spans, now, i)
+  var found = List<Journey>(), upcoming = first_jump(spans, now, 0)
+  while upcoming.take() is some(jump) {
+    decreases spans.size - (upcoming?.at else spans.size)
+    invariant every i in 0..(upcoming?.at else spans.size) {
+      if step_after(spans, now, i) >= 540 {
+        any journey in found { journey.jump.is_leg(spans, now, i) }
+      }
     }
 
-    next = if spans.get(i + 1) is some(later) {
-      ClockTime { instant: later.start, offset: later.offset }
+    invariant if upcoming is some(next) {
+      next.is_in(spans, now) and (found.size + 1) * 540 <= minutes_forward(spans, now, next.at + 1)
     } else {
-      now
+      found.size * 540 <= minutes_forward(spans, now, spans.size)
     }
 
-    if next.offset == span.offset { continue }
-    departures.retain(from => from.can_stop_over(span))
-    before_jump.retain(from => from.can_stop_over(span))
-    departures.push(Departure { offset: span.offset, date: span.last_date(), landed: next.instant })
-    if departures.last_where(from => is_a_jump(from.offset, next.offset)) is some(origin) {
-      jump = Passage { left: origin.date, arrived: next.date() }
-      found.push(Journey { jump, whole: jump })
-      before_jump = replace(edit departures, [])
+    invariant (found.is_empty() and upcoming is none) or has_distant_clocks(spans, now)
+    invariant every journey in found {
+      journey.jump.was_seen(spans, now) and journey.whole.was_seen(spans, now)
     }
 
-    for from in before_jump {
-      if is_a_jump(from.offset, next.offset) { found[found.size - 1].widen(from.date, next.date()) }
-    }
+    upcoming = first_jump(spans, now, jump.at + 1)
+    found.push(journey_around(jump, spans, now, until: upcoming?.at else spans.size))
   }
 
   found
+}
+
+// Adds up the legs from the span at `first` on, until some of them make a jump.
+fn first_jump(spans: [Span], now: ClockTime, first: Size) -> Jump? {
+  proved require first <= spans.size
+
+  claim if result is some(jump) {
+    first <= jump.at and jump.is_in(spans, now) and has_distant_clocks(spans, now)
+  }
+
+  // No leg of 9 hours is passed over.
+  claim every i in first..(result?.at else spans.size) { step_after(spans, now, i) < 540 }
+
+  claim if result is some(jump) {
+    minutes_forward(spans, now, first) + 540 <= minutes_forward(spans, now, jump.at + 1)
+  } else {
+    minutes_forward(spans, now, first) <= minutes_forward(spans, now, spans.size)
+  }
+
+  var departures = List<Departure>()
+  for at in first..spans.size {
+    spec forward = minutes_forward(spans, now, at) - minutes_forward(spans, now, first)
+
+    invariant forward >= 0
+    invariant every from in departures {
+      min(offset_at(spans, now, at) - from.offset, 540) <= forward
+    }
+
+    invariant every from in departures { spans.any(other => other.offset == from.offset) }
+    invariant every from in departures { was_seen(from.date, spans, now) }
+
+    (span, next) = (spans[at], seen_after(spans, now, at))
+    if next.offset == span.offset { continue }
+    departures.retain(from => from.can_stop_over(span))
+    departures.push(Departure { offset: span.offset, date: span.last_date(), landed: next.instant })
+    if departures.last_where(from => is_a_jump(from.offset, next.offset)) is some(origin) {
+      return Jump { dates: Passage { left: origin.date, arrived: next.date() }, at, departures }
+    }
+  }
+
+  none
+}
+
+// Takes in every other way of making 9 hours through the jump's last leg, by leaving earlier or by
+// arriving later. The next jump's last leg follows the span at `until`.
+fn journey_around(take jump: Jump, spans: [Span], now: ClockTime, until: Int) -> Journey {
+  proved require jump.at < until <= spans.size, jump.is_in(spans, now)
+
+  claim result.jump == (old jump).dates and result.whole.was_seen(spans, now)
+
+  Jump { dates, at: first, departures: led_up } = take jump
+  landed = seen_after(spans, now, first).instant
+  var whole = dates, departures = led_up
+  for at in first..until {
+    invariant every from in departures { was_seen(from.date, spans, now) }
+    invariant whole.was_seen(spans, now)
+    invariant whole.left <= dates.left and dates.arrived <= whole.arrived
+
+    (span, next) = (spans[at], seen_after(spans, now, at))
+    if span.end - landed > max_stopover_seconds { break }
+    if next.offset == span.offset { continue }
+    if at > first { departures.retain(from => from.can_stop_over(span)) }
+    for from in departures {
+      if is_a_jump(from.offset, next.offset) { whole.widen(from.date, next.date()) }
+    }
+  }
+
+  Journey { jump: dates, whole }
+}
+
+// Returns when the listener was next seen after the span at `at`, and on what clock.
+fn seen_after(spans: [Span], now: ClockTime, at: Size) -> ClockTime {
+  later = spans.get(at + 1) else return now
+  ClockTime { instant: later.start, offset: later.offset }
+}
+
+fn Passage.widen(edit self, left: DayNumber, arrived: DayNumber) {
+  @left = min(@left, left)
+  @arrived = max(@arrived, arrived)
 }
 
 // Whether this span can be a stopover on a journey that began with this departure.
@@ -122,8 +166,53 @@ fn Departure.can_stop_over(self, span: Span) -> Bool {
   span.offset != @offset and span.end - @landed <= max_stopover_seconds
 }
 
-fn Journey.widen(edit self, left: DayNumber, arrived: DayNumber) {
-  @whole = Passage { left: min(@whole.left, left), arrived: max(@whole.arrived, arrived) }
+fn is_a_jump(from: Offset, to: Offset) -> Bool { to - from >= min_jump_minutes }
+
+pub spec fn Passage.includes(self, date: Int) -> Bool {
+  date == @left or date == @arrived or @left < date < @arrived
 }
 
-fn is_a_jump(from: Offset, to: Offset) -> Bool { to - from >= min_jump_minutes }
+// Whether some span's clock is 9 hours or more behind another's, or behind the listener's now.
+pub spec fn has_distant_clocks(spans: [Span], now: ClockTime) -> Bool {
+  any span in spans {
+    now.offset - span.offset >= 540 or any other in spans { other.offset - span.offset >= 540 }
+  }
+}
+
+// Returns the minutes by which the clock went forward after each of the first `count` spans, in
+// all. No change counts for more than 9 hours, so that a large jump is still just one.
+pub spec fn minutes_forward(spans: [Span], now: ClockTime, count: Int) -> Int {
+  if not (0 < count <= spans.size) { return 0 }
+  step = offset_at(spans, now, count) - spans[count - 1].offset
+  minutes_forward(spans, now, count - 1) + step.clamp(0, 540)
+}
+
+spec fn step_after(spans: [Span], now: ClockTime, i: Int) -> Int {
+  offset_at(spans, now, i + 1) - offset_at(spans, now, i)
+}
+
+spec fn offset_at(spans: [Span], now: ClockTime, i: Int) -> Int {
+  spans.get(i)?.offset else now.offset
+}
+
+pub spec fn was_seen(date: Int, spans: [Span], now: ClockTime) -> Bool {
+  date == now.date() or any span in spans { date == span.first_date() or date == span.last_date() }
+}
+
+pub spec fn Passage.was_seen(self, spans: [Span], now: ClockTime) -> Bool {
+  was_seen(@left, spans, now) and was_seen(@arrived, spans, now)
+}
+
+// Whether the jump comes from this timeline, and has no other leg if its last one is enough.
+spec fn Jump.is_in(self, spans: [Span], now: ClockTime) -> Bool {
+  @at < spans.size
+    and @dates.was_seen(spans, now)
+    and (every from in @departures { was_seen(from.date, spans, now) })
+    and if step_after(spans, now, @at) >= 540 { @dates.is_leg(spans, now, @at) }
+}
+
+// Whether this runs from the span at `i` to when the listener was next seen.
+spec fn Passage.is_leg(self, spans: [Span], now: ClockTime, i: Int) -> Bool {
+  @left == spans.get(i)?.last_date()
+    and @arrived == (spans.get(i + 1)?.first_date() else now.date())
+}
