@@ -20,7 +20,7 @@ pub data Calendar {
 }
 
 pub fn Calendar.new(spans: [Span], now: ClockTime, rules: Rules) -> Calendar {
-  proved require tally.totals_fit(spans)
+  proved require timeline.is_in_order(spans, now.instant), tally.totals_fit(spans)
 
   claim result.today == now.date(), identical(result.rules, rules)
   claim every date: DayNumber {

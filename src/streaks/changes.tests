@@ -176,10 +176,8 @@ test "the next minimum is the first after today that differs from today's" {
 
 // Whether some journey has a date before this one, and another that isn't.
 fn History.is_traveling_at(self, from: Date) -> Bool {
-  travel.find_journeys(timeline.merge(@plays, @now.instant), @now).any(journey => {
-    (left, arrived) = (journey.whole.left, journey.whole.arrived)
-    min(left, arrived) < from.day_number() <= max(left, arrived)
-  })
+  travel.find_journeys(timeline.merge(@plays, @now.instant), @now)
+    .any(journey => journey.whole.left < from.day_number() <= journey.whole.arrived)
 }
 
 test "a change alters no earlier date, unless it changes the minimum during a journey" (seed: u32) {

@@ -23,6 +23,8 @@ pub fn of(streak: Count, before_stake: Standing?) -> Outlook {
 // today. But midnight can move a skip to the date that has just ended. If that takes it from an
 // earlier date, that one is at stake in place of today, and if from a later date, none is.
 pub fn date_at_stake(lived: Calendar, spans: [Span], now: ClockTime) -> DayNumber? {
+  proved require timeline.is_in_order(spans, now.instant)
+
   claim if result is some(date) and date != lived.today {
     lived.skipped.has(date) and date < lived.today
   }

@@ -94,26 +94,34 @@ fn date_to_skip(
 
 // Searches the journey's dates, in the order in which the jump would excuse them.
 fn first_date_where(journey: Journey, is_wanted: fn(DayNumber) -> Bool) -> DayNumber? {
-  for date in journey.jump.left + 1..journey.jump.arrived {
+  claim if result is some(date) { journey.whole.includes(date) and is_wanted(date) }
+  claim every date: DayNumber {
+    if is_wanted(date) and journey.whole.includes(date) {
+      result is some(found) and (journey.jump.includes(found) or not journey.jump.includes(date))
+    }
+  }
+
+  Journey { jump, whole } = journey
+  for date in jump.left + 1..jump.arrived {
     if is_wanted(date) { return date }
   }
 
   // The dates at either end are the jump's own too. Otherwise a song played on the plane would show
   // that its date was lived, and cost the listener a streak that silence would have kept.
-  if is_wanted(journey.jump.left) { return journey.jump.left }
-  if is_wanted(journey.jump.arrived) { return journey.jump.arrived }
+  if is_wanted(jump.left) { return jump.left }
+  if is_wanted(jump.arrived) { return jump.arrived }
 
   // The rest of the journey is searched outward from the jump. So if midnight moves this skip into
   // the jump, it passes over no date that fell short, which the outlook relies on.
-  for date in reverse journey.whole.left + 1..journey.jump.arrived {
+  for date in reverse whole.left + 1..jump.left {
     if is_wanted(date) { return date }
   }
 
-  for date in journey.whole.left + 1..journey.whole.arrived {
+  for date in jump.arrived + 1..whole.arrived {
     if is_wanted(date) { return date }
   }
 
-  [journey.whole.left, journey.whole.arrived].first_where(is_wanted)
+  [whole.left, whole.arrived].first_where(is_wanted)
 }
 
 pub fn needs_excuse(date: DayNumber, earned: Set<DayNumber>, skipped: Set<DayNumber>) -> Bool {

@@ -59,6 +59,11 @@ pub spec fn is_on_clock(plays: [Play], second: Int, offset: Int) -> Bool {
   any play in plays { play.start.offset == offset and play.gets(second, plays) }
 }
 
+// Whether each span ends before the next begins, and the last by `now`.
+pub spec fn is_in_order(spans: [Span], now: Int) -> Bool {
+  every i in 0..spans.size { spans[i].end <= (spans.get(i + 1)?.start else now) }
+}
+
 // Whether the spans are in order, and hold just the seconds played before `now`, each on its clock.
 pub spec fn is_timeline(spans: [Span], plays: [Play], now: Int) -> Bool {
   (every i in 1..spans.size { spans[i - 1].end <= spans[i].start })

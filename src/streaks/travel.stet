@@ -4,7 +4,7 @@
 // that it jumped somewhere between two of them, so the listener gets the benefit of the doubt.
 import time { DayNumber, Offset }
 import ./clock { ClockTime, Instant }
-import ./timeline { Span }
+import ./timeline { Span, is_in_order }
 
 // This covers London to Sydney all year. Any lower, and a listener in Los Angeles with one device
 // on UTC would look like a traveler all winter.
@@ -15,7 +15,7 @@ const min_jump_minutes = 9 * 60
 const max_stopover_seconds = 24 * 60 * 60
 
 // The last date seen on an old clock, and the first one seen on a new clock.
-pub data Passage { left: DayNumber, arrived: DayNumber }
+pub data Passage { left: DayNumber, arrived: DayNumber } where left <= arrived
 
 // A leg is one change of clock, and `jump` is the fewest legs that add up to 9 hours. `whole` takes
 // in the legs around them too, since the date may have been lost on any of those.
@@ -30,6 +30,8 @@ data Jump { dates: Passage, at: Size, departures: List<Departure> }
 
 // Returns the journeys in a timeline, including one since its last span.
 pub fn find_journeys(spans: [Span], now: ClockTime) -> List<Journey> {
+  proved require is_in_order(spans, now.instant)
+
   claim terminates
   claim every i in 1..spans.size {
     if spans[i].offset - spans[i - 1].offset >= 540 {
@@ -84,7 +86,7 @@ pub fn find_journeys(spans: [Span], now: ClockTime) -> List<Journey> {
 
 // Adds up the legs from the span at `first` on, until some of them make a jump.
 fn first_jump(spans: [Span], now: ClockTime, first: Size) -> Jump? {
-  proved require first <= spans.size
+  proved require is_in_order(spans, now.instant), first <= spans.size
 
   claim if result is some(jump) {
     first <= jump.at and jump.is_in(spans, now) and has_distant_clocks(spans, now)
@@ -104,6 +106,10 @@ fn first_jump(spans: [Span], now: ClockTime, first: Size) -> Jump? {
     spec forward = minutes_forward(spans, now, at) - minutes_forward(spans, now, first)
 
     invariant forward >= 0
+    invariant every from in departures {
+      from.date * 86_400 <= (spans.get(at)?.start else now.instant) + from.offset * 60
+    }
+
     invariant every from in departures {
       min(offset_at(spans, now, at) - from.offset, 540) <= forward
     }
@@ -168,9 +174,7 @@ fn Departure.can_stop_over(self, span: Span) -> Bool {
 
 fn is_a_jump(from: Offset, to: Offset) -> Bool { to - from >= min_jump_minutes }
 
-pub spec fn Passage.includes(self, date: Int) -> Bool {
-  date == @left or date == @arrived or @left < date < @arrived
-}
+pub spec fn Passage.includes(self, date: Int) -> Bool { @left <= date <= @arrived }
 
 // Whether some span's clock is 9 hours or more behind another's, or behind the listener's now.
 pub spec fn has_distant_clocks(spans: [Span], now: ClockTime) -> Bool {
