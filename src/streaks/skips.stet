@@ -121,7 +121,9 @@ fn first_date_where(journey: Journey, is_wanted: fn(DayNumber) -> Bool) -> DayNu
     if is_wanted(date) { return date }
   }
 
-  [whole.left, whole.arrived].first_where(is_wanted)
+  if whole.left < jump.left and is_wanted(whole.left) { return whole.left }
+  if whole.arrived > jump.arrived and is_wanted(whole.arrived) { return whole.arrived }
+  none
 }
 
 pub fn needs_excuse(date: DayNumber, earned: Set<DayNumber>, skipped: Set<DayNumber>) -> Bool {

@@ -25,8 +25,9 @@ pub data Journey { jump: Passage, whole: Passage }
 // A clock that the listener has lately left, their last date on it, and when they were next seen.
 data Departure { offset: Offset, date: DayNumber, landed: Instant }
 
-// A jump whose last leg follows the span at `at`, with the departures that led up to that leg.
-data Jump { dates: Passage, at: Size, departures: List<Departure> }
+// A jump whose last leg runs from the span at `at` to `landing`, and the departures that led up to
+// that leg.
+data Jump { dates: Passage, at: Size, landing: ClockTime, departures: List<Departure> }
 
 // Returns the journeys in a timeline, including one since its last span.
 pub fn find_journeys(spans: [Span], now: ClockTime) -> List<Journey> {
@@ -122,7 +123,8 @@ fn first_jump(spans: [Span], now: ClockTime, first: Size) -> Jump? {
     departures.retain(from => from.can_stop_over(span))
     departures.push(Departure { offset: span.offset, date: span.last_date(), landed: next.instant })
     if departures.last_where(from => is_a_jump(from.offset, next.offset)) is some(origin) {
-      return Jump { dates: Passage { left: origin.date, arrived: next.date() }, at, departures }
+      dates = Passage { left: origin.date, arrived: next.date() }
+      return Jump { dates, at, landing: next, departures }
     }
   }
 
@@ -136,24 +138,21 @@ fn journey_around(take jump: Jump, spans: [Span], now: ClockTime, until: Int) ->
 
   claim result.jump == (old jump).dates and result.whole.was_seen(spans, now)
 
-  Jump { dates, at: first, departures: led_up } = take jump
-  landed = seen_after(spans, now, first).instant
-  var whole = dates, departures = led_up
-  for at in first..until {
-    invariant every from in departures { was_seen(from.date, spans, now) }
+  var whole = jump.dates
+  whole.widen(jump.departures, jump.landing)
+  for at in jump.at + 1..until {
+    invariant every from in jump.departures { was_seen(from.date, spans, now) }
     invariant whole.was_seen(spans, now)
-    invariant whole.left <= dates.left and dates.arrived <= whole.arrived
+    invariant whole.left <= jump.dates.left and jump.dates.arrived <= whole.arrived
 
     (span, next) = (spans[at], seen_after(spans, now, at))
-    if span.end - landed > max_stopover_seconds { break }
+    if span.end - jump.landing.instant > max_stopover_seconds { break }
     if next.offset == span.offset { continue }
-    if at > first { departures.retain(from => from.can_stop_over(span)) }
-    for from in departures {
-      if is_a_jump(from.offset, next.offset) { whole.widen(from.date, next.date()) }
-    }
+    jump.departures.retain(from => from.can_stop_over(span))
+    whole.widen(jump.departures, next)
   }
 
-  Journey { jump: dates, whole }
+  Journey { jump: jump.dates, whole }
 }
 
 // Returns when the listener was next seen after the span at `at`, and on what clock.
@@ -162,9 +161,16 @@ fn seen_after(spans: [Span], now: ClockTime, at: Size) -> ClockTime {
   ClockTime { instant: later.start, offset: later.offset }
 }
 
-fn Passage.widen(edit self, left: DayNumber, arrived: DayNumber) {
-  @left = min(@left, left)
-  @arrived = max(@arrived, arrived)
+// Takes in the dates from each departure to this landing, if their clocks are a jump apart.
+fn Passage.widen(edit self, departures: [Departure], landing: ClockTime) {
+  claim @left <= old @left and (@left == old @left or departures.any(from => from.date == @left))
+  claim @arrived == old @arrived or @arrived == max(old @arrived, landing.date())
+
+  for from in departures {
+    if is_a_jump(from.offset, landing.offset) {
+      self = Passage { left: min(@left, from.date), arrived: max(@arrived, landing.date()) }
+    }
+  }
 }
 
 // Whether this span can be a stopover on a journey that began with this departure.
@@ -211,6 +217,7 @@ pub spec fn Passage.was_seen(self, spans: [Span], now: ClockTime) -> Bool {
 spec fn Jump.is_in(self, spans: [Span], now: ClockTime) -> Bool {
   @at < spans.size
     and @dates.was_seen(spans, now)
+    and was_seen(@landing.date(), spans, now)
     and (every from in @departures { was_seen(from.date, spans, now) })
     and if step_after(spans, now, @at) >= 540 { @dates.is_leg(spans, now, @at) }
 }
