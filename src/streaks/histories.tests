@@ -40,6 +40,10 @@ pub fn on_the_hour(hours: Int, zone: Int) -> ClockTime {
 
 pub fn one_of(edit rng: random.Rng, choices: [Int]) -> Int { choices[rng.below(choices.size)] }
 
+pub fn date_on_clock(instant: Int, offset: Int) -> Int {
+  (instant + offset * 60).floor_div(day_length)
+}
+
 // Returns the first midnight after this instant, on a clock with this offset.
 pub fn next_midnight(instant: Int, offset: Int) -> Int {
   instant + day_length - (instant + offset * 60).floor_mod(day_length)

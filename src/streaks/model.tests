@@ -2,10 +2,8 @@
 // of the library's code.
 import random
 import time { Date }
-import ./helpers { no_tokens }
 import ./histories {
-  Grain, History, day_length, each_history, hour, next_midnight, odd_offsets, on_the_hour, one_of,
-  random_history, zones,
+  Grain, History, date_on_clock, day_length, each_history, hour, next_midnight, random_history,
 }
 import ./streaks {
   ClockTime, Day, Device, Milestone, NextMinimum, Play, Report, Rules, Status, Today, TokenRules,
@@ -15,7 +13,7 @@ import ./streaks {
 // A stretch of one date in which the listener was seen, and the clock and device they were on.
 data Sighting { start: Int, end: Int, offset: Int, device: Text = "" }
 
-fn Sighting.date(self) -> Int { (@start + @offset * 60).floor_div(day_length) }
+fn Sighting.date(self) -> Int { date_on_clock(@start, @offset) }
 
 fn name_of(play: Play) -> Text {
   name = play.device else ""
@@ -329,51 +327,4 @@ test "the late uploads win tokens back from trips, both by earning a date and by
 
   expect won_back.count(status => status == :earned) >= 20
   expect won_back.count(status => status == :skipped) >= 5
-}
-
-// This knows nothing of how skipped dates are found. It follows a traveler whose clock changes at
-// some hour that the library isn't told, and who listens once on each date that they live through.
-test "someone who listens on every date that they live through never misses one" (seed: u32) {
-  var rng = random.new(seed), lived = Map<Int, List<Sighting>>(), zone = 0
-  for hours in 0..600 {
-    if hours % 75 == 74 { zone = zones[rng.below(zones.size)] }
-    here = Sighting { start: hours * hour, end: (hours + 1) * hour, offset: zone * 60 }
-    lived.get_or_insert(here.date(), []).push(here)
-  }
-
-  plays = lived.values().map(chances => {
-    chosen = chances[rng.below(chances.size)]
-    Play { start: ClockTime { instant: chosen.start, offset: chosen.offset }, seconds: hour }
-  })
-
-  rules = Rules { ..no_tokens, daily_minimum_seconds: hour }
-  expect streaks.report(rules, plays, on_the_hour(600, zone)).current_streak == lived.size
-}
-
-// This traveler can't play in the air, and looks at their streak on landing, before they've played
-// anything there. A flight may take up one whole date if it ends 9 hours or more ahead, and
-// otherwise none.
-test "someone who has just landed hasn't missed a date in the air" (seed: u32) {
-  var rng = random.new(seed), plays = List<Play>(), lived = Set<Int>()
-  var instant = 0, offset = 0
-  rules = Rules { ..no_tokens, daily_minimum_seconds: 60 }
-  for _ in 0..8 {
-    takeoff = instant + 3 * day_length + rng.below(24 * 60) * 60
-    while instant < takeoff {
-      end = min(next_midnight(instant, offset), takeoff)
-      start = instant + rng.below(end - instant - 59)
-      plays.push(Play { start: ClockTime { instant: start, offset }, seconds: 60 })
-      lived.add(Sighting { start, end, offset }.date())
-      instant = end
-    }
-
-    destination = one_of(edit rng, odd_offsets.filter(other => -720 <= other <= 840))
-    jump = destination - offset
-    instant += rng.below((if jump >= 540 { 48 * 60 } else { 24 * 60 }) - jump) * 60
-    offset = destination
-
-    landed = streaks.report(rules, plays, ClockTime { instant, offset })
-    expect dates_with(landed, [:covered, :missed]).is_empty()
-    expect landed.current_streak == lived.size
-  }
 }

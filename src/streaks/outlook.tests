@@ -1,8 +1,19 @@
 // Checks what a report says about today against the reports that come after it.
 import random
-import ./helpers { at, daily, no_tokens, play, statuses, token_every }
+import ./helpers { at, daily, no_tokens, play, statuses, token_every, token_in_three }
 import ./histories { History, each_history, hour, odd_offsets, one_of }
 import ./streaks { Play, Report }
+
+test "the outlook says what midnight would bring" {
+  (day, outlook) = each(
+    (3, Outlook.safe),
+    (4, Outlook.spends_token),
+    (5, Outlook.streak_ends),
+    (6, Outlook.no_streak),
+  )
+  now = at("2027-01-0{day}T20:00:00-08:00")
+  expect streaks.report(token_in_three, daily([1, 2, 3]), now).today.outlook == outlook
+}
 
 // Cuts off whatever would still be playing, or hasn't begun.
 fn History.stopped(self) -> History {
