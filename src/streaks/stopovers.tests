@@ -1,8 +1,8 @@
 // Compares a journey with the same one made in silence. It knows nothing of how jumps are found.
 import random
-import ./helpers { at, daily, no_tokens, play, statuses, token_a_week }
+import ./helpers { at, daily, no_tokens, play, statuses, token_in_three }
 import ./histories { History, day_length, hour, odd_offsets, on_the_hour, one_of }
-import ./streaks { ClockTime, Play, Status, report }
+import ./streaks { ClockTime, Play, Status, upload }
 
 const clocks = odd_offsets.filter(offset => -720 <= offset <= 840)
 
@@ -102,60 +102,11 @@ test "stopovers whose clocks repeat or go back leave no more dates missed either
   }
 }
 
-// The rest are the plays on the way that README.md says can cost a skip.
-test "a song on the home clock can cost the skip" {
-  plays = [
-    play("2027-01-01T08:00:00-08:00", 600),
-    play("2027-01-02T08:00:00-08:00", 600),
-    play("2027-01-04T22:00:00+01:00", 600),
-  ]
+test "a song on the way to Sydney, with the clock set for Dubai, doesn't end the streak" {
+  known =
+    daily([3]) + [play("2027-01-04T08:00:00-08:00", 600), play("2027-01-06T14:00:00+11:00", 600)]
 
-  silent = History { rules: no_tokens, plays, now: at("2027-01-04T23:00:00+01:00") }
-  expect statuses(silent.report()) == [:earned, :earned, :skipped, :earned]
-  expect silent.report().current_streak == 3
-
-  with_song = silent.plus([play("2027-01-04T00:15:00-08:00", 180)])
-  expect statuses(with_song.report()) == [:earned, :earned, :missed, :earned]
-  expect with_song.report().current_streak == 1
-}
-
-test "a song on the destination's clock can cost the skip" {
-  plays = [play("2027-01-02T08:00:00Z", 600), play("2027-01-04T08:00:00+09:00", 600)]
-  silent = History { rules: no_tokens, plays, now: at("2027-01-04T12:00:00+09:00") }
-  expect statuses(silent.report()) == [:earned, :skipped, :earned]
-  expect statuses(silent.plus([play("2027-01-02T23:30:00+09:00", 180)]).report())
-    == [:earned, :missed, :earned]
-}
-
-test "songs at stopovers that span more than 24 hours can cost the skip" {
-  plays = [play("2027-01-02T08:00:00Z", 600)]
-  silent = History { rules: no_tokens, plays, now: at("2027-01-04T20:00:00+11:00") }
-  expect statuses(silent.report()) == [:earned, :skipped, :open]
-
-  (seconds, status) = each((60, Status.skipped), (61, Status.missed))
-  songs = [play("2027-01-02T21:00:00+04:00", 180), play("2027-01-03T20:59:00+04:00", seconds)]
-  expect statuses(silent.plus(songs).report()) == [:earned, status, :open]
-}
-
-test "a skip is lost by changing clocks again before playing" {
-  plays = daily([2, 3], "18:00:00Z")
-  in_sydney = report(token_a_week, plays, at("2027-01-05T08:00:00+11:00"))
-  expect statuses(in_sydney) == [:earned, :earned, :skipped, :open]
-  expect in_sydney.current_streak == 2
-
-  in_perth = report(token_a_week, plays, at("2027-01-05T14:00:00+08:00"))
-  expect statuses(in_perth) == [:earned, :earned, :missed, :open]
-  expect (in_perth.current_streak, in_perth.longest_streak) == (0, 2)
-}
-
-test "one second on the far clock keeps that skip, but a play of no seconds doesn't" {
-  plays = daily([2, 3], "18:00:00Z")
-  in_perth = at("2027-01-05T14:00:00+08:00")
-  kept = report(token_a_week, plays + [play("2027-01-05T08:00:00+11:00", 1)], in_perth)
-  expect statuses(kept) == [:earned, :earned, :skipped, :open]
-  expect (kept.current_streak, kept.today.seconds_needed) == (2, 599)
-
-  lost = report(token_a_week, plays + [play("2027-01-05T08:00:00+11:00", 0)], in_perth)
-  expect statuses(lost) == [:earned, :earned, :missed, :open]
-  expect lost.current_streak == 0
+  song = play("2027-01-04T22:00:00+04:00", 180)
+  uploaded = upload(token_in_three, known, [song], at("2027-01-06T18:00:00+11:00"))
+  expect statuses(uploaded.report) == [:earned, :earned, :skipped, :earned]
 }

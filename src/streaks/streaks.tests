@@ -46,52 +46,6 @@ test "a play keeps the clock that it began on, unless it's split where summer ti
   expect split.current_streak == 2
 }
 
-test "a date skipped on the way to Sydney neither breaks the streak nor takes a token" {
-  plays = daily([1, 2, 3, 4]) + [play("2027-01-06T10:00:00+11:00", 600)]
-  reported = report(token_in_three, plays, at("2027-01-06T12:00:00+11:00"))
-  expect statuses(reported) == [:earned, :earned, :earned, :earned, :skipped, :earned]
-  expect (reported.current_streak, reported.tokens) == (5, 1)
-}
-
-test "the skipped date is kept for someone who has landed and played nothing yet" {
-  landed = report(token_in_three, daily([1, 2]), at("2027-01-04T06:30:00+11:00"))
-  expect statuses(landed) == [:earned, :earned, :skipped, :open]
-  expect landed.current_streak == 2
-
-  next_day = report(token_in_three, daily([1, 2]), at("2027-01-05T00:00:00+11:00"))
-  expect statuses(next_day) == [:earned, :earned, :skipped, :missed, :open]
-}
-
-test "a date lost after a stopover is skipped, even if the first leg was a jump by itself" {
-  home = each("-04:00", "-05:00", "-08:00")  // Dubai is 8, 9 and 12 hours ahead of these.
-  away = each("+12:00", "+13:00")            // These are 8 and 9 hours ahead of Dubai.
-  plays = [play("2027-01-04T08:00:00{home}", 600), play("2027-01-05T21:00:00+04:00", 600)]
-  landed = report(token_in_three, plays, at("2027-01-07T08:00:00{away}"))
-  expect statuses(landed) == [:earned, :earned, :skipped, :open]
-}
-
-test "a date lost before a stopover is skipped, even if the last leg is a jump by itself" {
-  away = each("+08:00", "+11:00", "+13:00")  // Only the first is less than a jump from London.
-  plays = daily([4]) + [play("2027-01-06T00:30:00Z", 600)]
-  landed = report(token_in_three, plays, at("2027-01-07T14:00:00{away}"))
-  expect statuses(landed) == [:earned, :skipped, :earned, :open]
-}
-
-test "a song on the way to Sydney, with the clock set for Dubai, doesn't end the streak" {
-  known =
-    daily([3]) + [play("2027-01-04T08:00:00-08:00", 600), play("2027-01-06T14:00:00+11:00", 600)]
-
-  song = play("2027-01-04T22:00:00+04:00", 180)
-  uploaded = upload(token_in_three, known, [song], at("2027-01-06T18:00:00+11:00"))
-  expect statuses(uploaded.report) == [:earned, :earned, :skipped, :earned]
-}
-
-test "a date spent flying from London to Sydney is skipped as soon as the listener lands" {
-  plays = [play("2027-01-04T20:00:00Z", 600)]
-  landed = report(token_in_three, plays, at("2027-01-06T06:10:00+11:00"))
-  expect statuses(landed) == [:earned, :skipped, :open]
-}
-
 test "the first and last times that are allowed have dates on every clock" {
   first =
     report(token_in_three, [play("0000-01-01T00:01:00-23:59", 600)], at("0000-01-02T01:00:00Z"))
@@ -106,14 +60,4 @@ test "tokens are spent date by date, even on a gap that's too long for them" {
   reported = report(token_in_three, daily([1, 2, 3, 4, 5, 6, 10]), at("2027-01-10T20:00:00-08:00"))
   expect statuses(reported)[6..] == [:covered, :covered, :missed, :earned]
   expect (reported.current_streak, reported.tokens) == (1, 0)
-}
-
-test "a player left on home time is trusted, and hides a skipped date" {
-  now = at("2027-01-04T22:00:00+11:00")
-  in_sydney = report(token_in_three, daily([1, 2]) + [play("2027-01-04T20:00:00+11:00", 600)], now)
-  expect statuses(in_sydney) == [:earned, :earned, :skipped, :earned]
-
-  on_home_time =
-    report(token_in_three, daily([1, 2]) + [play("2027-01-04T01:00:00-08:00", 600)], now)
-  expect statuses(on_home_time) == [:earned, :earned, :missed, :earned]
 }

@@ -1,4 +1,7 @@
-import ./helpers { at, day, span }
+// What makes a jump, and where its journey begins and ends: first on timelines, and then for real
+// flights on either side of the smallest jump.
+import ./helpers { at, daily, day, play, span, statuses, token_a_week, token_every, token_in_three }
+import ./streaks { Play, report }
 
 // A journey with no legs beyond its jump.
 pub fn direct(left: DayNumber, arrived: DayNumber) -> Journey {
@@ -70,4 +73,81 @@ test "a flight back home is no part of the journey" {
   spans = [span("2027-01-04T08:00:00-08:00", 900), span("2027-01-05T20:00:00+04:00", 180)]
   expect find_journeys(spans, at("2027-01-08T09:00:00-05:00"))
     == [direct(day("2027-01-04"), day("2027-01-05"))]
+}
+
+fn london_to_sydney() -> List<Play> {
+  daily([3, 4], "18:00:00+00:00", 900) + [play("2027-01-06T09:00:00+11:00", 900)]
+}
+
+test "the date spent flying from London to Sydney is skipped" {
+  landed = report(token_a_week, london_to_sydney(), at("2027-01-06T12:00:00+11:00"))
+  expect statuses(landed) == [:earned, :earned, :skipped, :earned]
+  expect landed.current_streak == 3
+}
+
+test "a date spent flying from London to Sydney is skipped as soon as the listener lands" {
+  plays = [play("2027-01-04T20:00:00Z", 600)]
+  landed = report(token_in_three, plays, at("2027-01-06T06:10:00+11:00"))
+  expect statuses(landed) == [:earned, :skipped, :open]
+}
+
+test "flying from London to Sydney takes no token" {
+  landed = report(token_every(2), london_to_sydney(), at("2027-01-06T12:00:00+11:00"))
+  expect statuses(landed) == [:earned, :earned, :skipped, :earned]
+  expect (landed.current_streak, landed.tokens) == (3, 1)
+}
+
+test "the legs from London to Singapore and on to Sydney add up" {
+  plays = london_to_sydney() + [play("2027-01-05T18:30:00+08:00", 180)]
+  landed = report(token_a_week, plays, at("2027-01-06T12:00:00+11:00"))
+  expect statuses(landed) == [:earned, :earned, :skipped, :earned]
+  expect landed.current_streak == 3
+}
+
+test "a jump of exactly 9 hours skips a date, before anything is played on the new clock" {
+  plays = [play("2027-07-04T18:00:00+01:00", 900), play("2027-07-05T18:00:00+01:00", 900)]
+  landed = report(token_a_week, plays, at("2027-07-07T06:00:00+10:00"))
+  expect statuses(landed) == [:earned, :earned, :skipped, :open]
+  expect (landed.current_streak, landed.today.outlook) == (2, :streak_ends)
+}
+
+test "a jump of 8 hours 59 minutes skips none" {
+  plays = [play("2027-07-04T18:00:00+01:01", 900), play("2027-07-05T18:00:00+01:01", 900)]
+  landed = report(token_a_week, plays, at("2027-07-07T06:00:00+10:00"))
+  expect statuses(landed) == [:earned, :earned, :missed, :open]
+  expect landed.current_streak == 0
+}
+
+test "Los Angeles to Paris and on to Sydney is two jumps, which skip a date each" {
+  plays = daily([3, 4], "10:00:00-08:00", 900)
+    + [play("2027-01-07T09:00:00+11:00", 900), play("2027-01-05T13:00:00+01:00", 180)]
+  landed = report(token_a_week, plays, at("2027-01-07T12:00:00+11:00"))
+  expect statuses(landed) == [:earned, :earned, :skipped, :skipped, :earned]
+  expect landed.current_streak == 3
+}
+
+test "flying from Sydney to London excuses nothing" {
+  plays = daily([3, 4], "10:00:00+11:00", 900) + [play("2027-01-06T09:00:00+00:00", 900)]
+  landed = report(token_a_week, plays, at("2027-01-06T12:00:00+00:00"))
+  expect statuses(landed) == [:earned, :earned, :missed, :earned]
+  expect landed.current_streak == 1
+}
+
+// These are the limit's errors that README.md gives, one each way.
+test "Los Angeles to Paris excuses a date that may have been lived" {
+  plays = [play("2027-01-04T10:00:00-08:00", 900), play("2027-01-06T10:00:00+01:00", 900)]
+  landed = report(token_a_week, plays, at("2027-01-06T12:00:00+01:00"))
+  expect statuses(landed) == [:earned, :skipped, :earned]
+}
+
+test "Paris to Sydney in July excuses none" {
+  plays = [play("2027-07-05T20:00:00+02:00", 900), play("2027-07-07T09:00:00+10:00", 900)]
+  landed = report(token_a_week, plays, at("2027-07-07T12:00:00+10:00"))
+  expect statuses(landed) == [:earned, :missed, :earned]
+}
+
+test "a listener in Los Angeles with one device on UTC isn't a traveler" {
+  plays = [play("2027-01-04T10:00:00-08:00", 900), play("2027-01-06T18:00:00+00:00", 900)]
+  at_home = report(token_a_week, plays, at("2027-01-06T12:00:00-08:00"))
+  expect statuses(at_home) == [:earned, :missed, :earned]
 }
