@@ -14,9 +14,9 @@ pub data Calendar {
   today: DayNumber,
   rules: read Rules,
   seconds: Map<DayNumber, Int>,
-  earned: Set<DayNumber>,
-  journeys: List<Journey>,
   skipped: Set<DayNumber>,
+  skipped_tonight: Set<DayNumber>,  // What `skipped` will be at midnight, with no more plays.
+  earned: ProofOnly<Set<DayNumber>>,
 }
 
 pub fn Calendar.new(spans: [Span], now: ClockTime, rules: Rules) -> Calendar {
@@ -42,10 +42,12 @@ pub fn Calendar.new(spans: [Span], now: ClockTime, rules: Rules) -> Calendar {
     result.mark(latest.last_date() + 1) is :earned | :skipped
   }
 
-  claim result.journeys == travel.find_journeys(spans, now)
-  claim result.skipped.is_empty() or travel.has_distant_clocks(spans, now)
-  claim result.skipped.size <= result.journeys.size
-  claim skips.are_fair(result.skipped, result.journeys, result.earned, result.today)
+  claim (result.skipped.is_empty() and result.skipped_tonight.is_empty())
+    or travel.has_distant_clocks(spans, now)
+
+  spec found = travel.find_journeys(spans, now)
+  claim result.skipped.size <= found.size
+  claim skips.are_fair(result.skipped, found, result.earned, result.today)
 
   // Skips are chosen by the same minimums that `mark` goes by.
   claim every date: DayNumber { result.earned.has(date) == (result.mark(date) == :earned) }
@@ -74,6 +76,14 @@ pub fn Calendar.new(spans: [Span], now: ClockTime, rules: Rules) -> Calendar {
   journeys = travel.find_journeys(spans, now)
   skipped = skips.skipped_dates(journeys, earned, now.date())
 
+  // Until a traveler plays something on their new clock, each midnight makes their journey look a
+  // date longer.
+  skipped_tonight = if spans.last()?.offset != now.offset and now.midnight() is some(midnight) {
+    skips.skipped_dates(travel.find_journeys(spans, midnight), earned, now.date() + 1)
+  } else {
+    skips.skipped_dates(journeys, earned, now.date() + 1)
+  }
+
   prove every journey in journeys {
     journey.whole.arrived == now.date() or (seconds.get(journey.whole.arrived) else 0) > 0
   }
@@ -86,7 +96,14 @@ pub fn Calendar.new(spans: [Span], now: ClockTime, rules: Rules) -> Calendar {
     date >= now.date() or any seen: DayNumber { seen <= date and (seconds.get(seen) else 0) > 0 }
   }
 
-  Calendar { today: now.date(), rules, seconds, earned, journeys, skipped }
+  Calendar {
+    today: now.date(),
+    rules,
+    seconds,
+    skipped,
+    skipped_tonight,
+    earned: proof_only(earned),
+  }
 }
 
 proof fn seen_dates_have_seconds(spans: [Span], date: Int) {

@@ -2,7 +2,7 @@
 import random
 import ./helpers { at, daily, no_tokens, play, statuses, token_every, token_in_three }
 import ./histories { History, each_history, hour, odd_offsets, one_of }
-import ./streaks { Play, Report }
+import ./streaks { ClockTime, Play, Report }
 
 test "the outlook says what midnight would bring" {
   (day, outlook) = each(

@@ -126,6 +126,6 @@ fn first_date_where(journey: Journey, is_wanted: fn(DayNumber) -> Bool) -> DayNu
   none
 }
 
-pub fn needs_excuse(date: DayNumber, earned: Set<DayNumber>, skipped: Set<DayNumber>) -> Bool {
+fn needs_excuse(date: DayNumber, earned: Set<DayNumber>, skipped: Set<DayNumber>) -> Bool {
   not earned.has(date) and not skipped.has(date)
 }

@@ -139,8 +139,7 @@ pub fn report(rules: Rules, plays: [Play], now: ClockTime) -> Report {
 
   claim if result.days.any(day => day.status == :skipped) { has_distant_clocks(plays, now) }
 
-  // One jump excuses one date at most. The claims of `find_journeys` limit how many jumps there
-  // are.
+  // One jump excuses one date at most. The claims of `find_journeys` limit the number of jumps.
   spec journeys = travel.find_journeys(timeline.merge(plays, now.instant), now)
   claim result.days.count(day => day.status == :skipped) <= journeys.size
 
@@ -198,7 +197,7 @@ pub fn report(rules: Rules, plays: [Play], now: ClockTime) -> Report {
   })
 
   standing = standings[dates.size]
-  at_stake = outlook.date_at_stake(lived, spans, now)
+  at_stake = outlook.date_at_stake(lived)
 
   proof {
     heard.shares_add_up(spans, plays, now.instant)
@@ -206,7 +205,7 @@ pub fn report(rules: Rules, plays: [Play], now: ClockTime) -> Report {
     spans_have_the_clocks_of_plays(spans, plays, now)
     replay_adds_up(days, marks, standings, rules)
     skipped_days_are_counted(days, lived.skipped)
-    days_skip_fairly(days, lived)
+    days_skip_fairly(days, lived, journeys)
   }
 
   Report {

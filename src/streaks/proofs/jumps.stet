@@ -77,8 +77,8 @@ proof fn skipped_days_are_counted(days: [Day], skipped: Set<DayNumber>) {
 }
 
 // A passage that's settled in the calendar costs nothing in the report.
-proof fn days_skip_fairly(days: [Day], lived: Calendar) {
-  require skips.are_fair(lived.skipped, lived.journeys, lived.earned, lived.today)
+proof fn days_skip_fairly(days: [Day], lived: Calendar, journeys: [travel.Journey]) {
+  require skips.are_fair(lived.skipped, journeys, lived.earned, lived.today)
   require every day in days {
     date = day.date.day_number()
     (if day.status == :skipped { lived.skipped.has(date) })
@@ -87,5 +87,5 @@ proof fn days_skip_fairly(days: [Day], lived: Calendar) {
       }
   }
 
-  claim skips_fairly(days, lived.journeys, lived.today)
+  claim skips_fairly(days, journeys, lived.today)
 }
