@@ -27,72 +27,57 @@
 
 All of these hold across changes of the rules.
 
-## Other rules
-- A play belongs to the clock that it began on, and is split at that clock's midnight.
-- Where plays with different offsets overlap, the shared seconds go to the one that began first, or
-  to the one further west if they began together. So a late play on another clock can move seconds
-  to another date.
-- The legs of a journey add up to one jump, as long as the plays at its stopovers fit in 24 hours.
-  Each time that they add up to 9 hours afresh, it's another jump.
-- A late play can make a date that was skipped look as if it was spent at home, at the destination
-  or on a longer stop. That date then has to be earned like any other.
-- A late upload may take back a skip, or move overlapping seconds to another date, even if that
-  costs a streak. Counting each second once, whatever order the plays arrive in, matters more.
-- Plays don't say just when a clock jumped. A jump excuses the first date that wasn't earned and
-  that no earlier jump excused. Its own dates come first: those between the plays on either side of
-  it, earliest first, then the date of the play before it, then that of the play after it. The
-  listener's clock now counts as a play after the last one.
-- If the journey has more legs than it took to make 9 hours, its other dates follow: the whole ones
-  before the jump, nearest first, then those after it, then the date of the play before the journey,
-  then that of the play after it.
-- But a date that isn't over yet, being today or later, comes after all those that are over.
-- So when a late upload earns the date that was taken as skipped, the skip moves to the next of
-  those dates, if there still is one, and it's that date's token that comes back.
-- Tokens are listed as returned date by date. If the same upload shows that another date wasn't
-  skipped after all, that date takes a token, so the number held may not go up.
-- A late upload leaves the listener where they'd be had it come on time. So someone who has filled
-  up again since gains the day but no further token, and a returned token can put them over a limit
-  that has been lowered since.
-- Tokens are spent date by date, even on a gap that turns out too long for them.
-- A date that's lived twice is one day, and both visits add to it.
-- If the listener has flown back into an earlier date, that date is open again. A later date that
-  they've already earned waits, with its milestone, until the reopened date is earned or over. So
-  both streaks can drop for a while, and a milestone can vanish and come back.
-- Midnight can move a skip to the date that has just ended, and the outlook allows for that. If the
-  skip comes from an earlier date, the outlook goes by the streak and the tokens that the listener
-  had then. If it comes from a later date, today is safe. That date is then open again, and any
-  earned date after it waits.
-- The time left goes by the offset that the listener has now. So in the hours before summer time
-  begins it's an hour too long.
-- Every play's offset and length are trusted.
-- Seconds after `now` don't count yet. A play of no seconds is ignored, and so is its clock.
-- Fractions of a second in a time are dropped.
-- A time has to be at least a day inside the years 0 to 9999, so that it has a date on every clock.
-- If the input has broken text and another mistake too, the error is about the broken text, unless
-  a syntax error is found first.
+## Plays and devices
+- A second that several plays share goes to the date and the device of just one. That's the one that
+  began first, or else the one further west, or else the one whose device's name is first. So a late
+  play can take seconds from another device, or from another date even if that costs a streak.
+  Rules 1 and 6 matter more.
+- Devices' names are compared exactly, and ordered by their bytes. A play with no name, or an empty
+  one, counts as `unknown`, together with any device that's really called that.
+- A play of no seconds is ignored, and so is its clock. Seconds after `now` don't count yet.
 
-## Devices
-- Names are compared exactly. A play with no name, or an empty one, goes under `unknown`, together
-  with any device that's really called that.
-- A second that several plays share goes to the device of the one that began first, or else of the
-  one further west, just as it goes to that play's date. If that's a tie too, it goes to the name
-  that's first in byte order, where a play with no name counts as `unknown`.
-- So a late play can take seconds from another device, or take its place in the list.
-- A date lists each device that got any seconds once: the most seconds first, and then by name in
-  byte order.
+## Travel
+- Each time that the legs of a journey add up to 9 hours afresh, it's another jump.
+- Plays don't say just when a clock jumped. So a jump excuses the first date that fell short of its
+  own minimum, and that no earlier jump excused, in this order:
+  1. the dates between the plays on either side of the jump, earliest first;
+  2. the date of the play before the jump, and then that of the play after it;
+  3. the journey's whole dates before the jump, nearest first, and then those after it;
+  4. the date of the play before the journey, and then that of the play after it.
+
+  The listener's clock now counts as a play after the last one. A date that isn't over, being today
+  or later, comes after all those that are. So midnight, a change of minimum or a late upload can
+  move a skip. If an upload earns the skipped date, the skip moves to the next in this order, if
+  there still is one, and it's that date's token that comes back.
+- The outlook allows for a skip that midnight moves to today. If it comes from an earlier date, the
+  outlook goes by the streak and the tokens that the listener had then. If it comes from a later
+  date, today is safe.
+- A date that's lived twice is one day, and both visits add to it. If the listener has flown back
+  into a date that fell short, it's open again. A later date that they've already earned waits, with
+  its milestone, until the reopened date is earned or over. So both streaks can drop for a while,
+  and a milestone can vanish and come back.
+
+## Tokens and late uploads
+- Tokens are spent date by date, even on a gap that turns out too long for them.
+- A late play can undo a skip, by making its date look as if it was spent at home, at the
+  destination or on a longer stop. That date then has to be earned like any other, even if that
+  costs a token or the streak.
+- A late upload leaves the listener where they'd be had it come on time, and tokens are listed as
+  returned date by date. So the number held may not go up, if they have filled up again since or the
+  upload also undoes a skip. It may also go over a limit that has been lowered since.
 
 ## Changes of the rules
-- A change has a date and at least one setting, and no two have the same date. They come in any
-  order. A setting that's given is replaced whole, and one that's left out stays as it was. A
-  setting can't be `null`, just as in the first rules.
-- Each date is judged by the rules in force on that date of the listener's own calendar.
-- Lowering `max_held` takes no token away. Progress waits until the listener is below the limit.
-- Progress carries over. If it already reaches a lowered `days_per_token`, one token comes on the
-  next earned date with room for it, and progress starts again from nothing.
-- A milestone is reached on the first earned date on which it's in force and the streak is at least
-  that long. Each length is reached once, and stays reached if it's withdrawn. They're listed by
-  date, and then by length.
-- A skip is chosen among the dates that fell short of their own minimum. So it may move on a journey
-  with dates on both sides of a change of minimum.
-- The next minimum is the first after today that differs from today's. A change that repeats the
-  minimum gives no warning.
+- Progress toward a token carries over. If it already reaches a lowered `days_per_token`, one token
+  comes on the next earned date with room for it, and progress starts again from nothing.
+- A milestone stays reached if it's withdrawn. Milestones are listed by date, and then by length.
+
+## Input and output
+- A time has to be at least a day inside the years 0 to 9999, so that it has a date on every clock.
+  Fractions of a second are dropped.
+- An unknown key is refused, and so is a setting that's `null`, in the first rules or in a change.
+- If the input has broken text and another mistake too, the error is about the broken text, unless
+  a syntax error is found first.
+- Each entry of `listeners` gets its own report, in the order given, even if a name is repeated.
+  With no entries, nothing is printed.
+- A control character in a listener's or a device's name is printed as U+FFFD in text, and is kept
+  in JSON.

@@ -1,9 +1,47 @@
 # Daily Listening Streaks
 
-A Stet library that works out listening streaks from plays on several devices, and a small command
-that drives it. It allows for travel across time zones, late offline uploads and earned skip tokens.
+This is a Stet library that works out a music service's daily listening streaks, with a small
+command that drives it. It's meant to keep a streak from breaking unfairly, so it allows for plays
+on several devices, travel across time zones, late offline uploads and earned days of grace.
 
-## Try it
+The service supplies its rules and each listener's plays. It gets back their current and longest
+streaks, their milestones, and what they still have to play today.
+
+## How a streak works
+
+A listener **earns** a date by playing the daily minimum on it, by their own clock. A play that runs
+past midnight is split between its dates, and seconds on two devices at once count only once.
+
+A **token** is a day of grace, which is spent to keep the streak when a date falls short. A streak
+earns one for every `days_per_token` earned days. Progress toward the next waits while the listener
+holds `max_held` or more, and is lost if the streak ends. If a late upload shows that a date needed
+no token after all, the token is **returned**.
+
+A **jump** is the listener's clock going forward by 9 hours or more, and it excuses one date. It can
+take several flights, or legs, as long as the plays at the stopovers fit in 24 hours. A **journey**
+is a jump together with any further legs just before or after it, and the date that's excused is one
+of the journey's.
+
+| A date is | When | The streak |
+|-|-|-|
+| `earned` | it has the daily minimum, on the listener's own clock | grows by one |
+| `skipped` | the clock jumped forward by 9 hours or more, which excuses one date | is kept |
+| `open` | it isn't over yet | is kept |
+| `covered` | it fell short, and a token was spent on it | is kept |
+| `missed` | it fell short, and there was no token | ends |
+
+A **milestone** is a length of streak that the service celebrates. It's reached once, on the first
+earned date on which it's in force and the streak is at least that long.
+
+The **outlook** says what midnight will bring if the listener plays nothing more. Either the streak
+is safe (`safe`), a token is spent (`spends_token`), the streak ends (`streak_ends`), or there's no
+streak to lose (`no_streak`).
+
+[NOTES.md](NOTES.md) has the rules that must always hold, and the finer ones.
+
+## Run it
+
+Build the command, and run it on the example:
 
     stet build -o tmp/streaks
     tmp/streaks --days examples/trip.json
@@ -24,16 +62,47 @@ Ann plays on two devices at once, uploads January 3 late, and flies from Los Ang
         2027-01-06  earned          15m  streak 5, tokens 2  (phone 15m)
         2027-01-07  open             4m  streak 5, tokens 2  (phone 4m)
 
-The command reads a file like [examples/trip.json](examples/trip.json), or standard input. In it,
-`milestones`, `changes`, `late_plays` and `device` are optional, and every time carries the
-listener's clock offset. `--json` prints a line of JSON for each listener. It exits with 1 for a
-mistake in the input, 2 for a wrong option or a file that can't be read, 3 if output was lost, and
-141 if the reader of its output went away.
+The line for today ends with the outlook. Without `--days` the dates are left out, and `--json`
+prints a line of JSON for each listener instead.
 
-Text that's cut in the middle of a character, such as half an emoji, is a mistake in the input, so
-no report is printed. The error gives the byte where the first such text is, counting from 0:
+The command reads a file like [examples/trip.json](examples/trip.json), or else standard input. It
+holds the `rules` and a list of `listeners`, each with a `name`, the time `now` and their `plays`.
+Every time carries the listener's clock offset, so a play is written like this:
+
+    {"start": "2027-01-01T08:00:00-08:00", "seconds": 600, "device": "phone"}
+
+Plays that have only just been uploaded can go in `late_plays`, and the report then says which
+tokens they returned. You can leave out `late_plays`, a play's `device`, and the rules' `milestones`
+and `changes`.
+
+The command exits with 1 for a mistake in the input, 2 for a wrong option or a file that can't be
+read, 3 if output was lost, and 141 if the reader of its output went away. After a mistake in the
+input, no listener's report is printed. Text that's cut in the middle of a character, such as half
+an emoji, is such a mistake. The error gives the byte where the first such text is, counting from 0:
 
     streaks: has half of a surrogate pair at byte 283
+
+## Use the library
+
+The demo, [examples/demo.stet](examples/demo.stet), is a whole program that calls the library:
+
+    stet run examples/demo.stet
+
+It prints a listener's streak before and after a late upload wins back a token:
+
+    streak 1, tokens 0, 9000 seconds left today
+    streak 2, tokens returned for [2027-01-06]
+
+The library is the folder src/streaks, and callers import its streaks.stet. It keeps no state and
+reads no clock.
+
+- `report(rules, plays, now)` returns the current and longest streaks, the tokens held, the
+  milestones reached, what today still needs, the time left for it, the outlook, the next minimum,
+  and every date's status and devices. A play is written `Play { start, seconds, device: "watch" }`.
+- `upload(rules, known, late, now)` returns the report on both lists of plays, and the dates whose
+  tokens the late ones won back.
+- `Changes([Change { from, daily_minimum_seconds: 900 }])` makes the `changes` of a `Rules`. It
+  fails with an `InvalidChange` that names the date.
 
 ## Devices
 
@@ -69,31 +138,7 @@ Every report is worked out afresh from the rules and the plays, so:
 - **A backdated change judges those dates afresh,** and can take away streaks, tokens and
   milestones. Choose a date that no listener's clock has reached yet.
 
-## Use the library
-
-The library is the folder src/streaks, and callers import its streaks.stet. It keeps no state and
-reads no clock. [examples/demo.stet](examples/demo.stet) is a whole program that calls it.
-
-- `report(rules, plays, now)` returns the current and longest streaks, the tokens held, the
-  milestones reached, what today still needs and the time left for it, the next minimum, and every
-  date's status and devices. A play may name its own: `Play { start, seconds, device: "watch" }`.
-- `upload(rules, known, late, now)` returns the report on both lists of plays, and the dates whose
-  tokens the late ones won back.
-- `Changes([Change { from, daily_minimum_seconds: 900 }])` makes the `changes` of a `Rules`. It
-  fails with an `InvalidChange` that names the date.
-
-| A date is | When | The streak |
-|-|-|-|
-| `earned` | it has the daily minimum, on the listener's own clock | grows by one |
-| `skipped` | the clock jumped forward by 9 hours or more, which excuses one date | is kept |
-| `open` | it isn't over yet | is kept |
-| `covered` | it fell short, and a token was spent on it | is kept |
-| `missed` | it fell short, and there was no token | ends |
-
-A streak earns a token for every `days_per_token` earned days. Progress waits while the listener
-holds `max_held` or more, and is lost if the streak ends. A milestone is reached once, on the first
-earned date on which it's in force and the streak is at least that long.
-[NOTES.md](NOTES.md) has the finer rules.
+## Limits of travel
 
 Plays can't show who was really in the air, so the limit of 9 hours is one simple rule, and it errs
 both ways. Los Angeles to Paris excuses a date that may have been lived. Paris to Sydney in July, a
@@ -111,6 +156,12 @@ it. Plays can't tell these from a date that was spent on the ground:
 
 Any play on the way can also move the skip to another date of the journey.
 
+**Changing clocks again before playing can lose a skip too.** Someone who flies from London to
+Sydney, and on to Perth in silence, only shows a change of 8 hours. One second played in Sydney
+keeps the skip.
+
+## What the service should do
+
 Every play's offset and length are trusted, so the service should do three things first:
 
 - **Put the listener's own offset on each play,** where it knows it, in place of the device's.
@@ -125,10 +176,11 @@ Every play's offset and length are trusted, so the service should do three thing
 
 ## What's proved
 
-These hold of `report` and `upload` themselves, for any rules, plays and time. The claims are in
-[streaks.stet](src/streaks/streaks.stet) and [promises.stet](src/streaks/promises.stet), and their
-terms in terms.stet, heard.stet, timeline.stet, devices.stet, rulebook.stet, schedule.stet and
-travel.stet. Neither call panics, short of running out of memory.
+These hold of `report` and `upload` themselves, for any rules, plays and time. Neither call panics,
+short of running out of memory. The claims about one call are in
+[streaks.stet](src/streaks/streaks.stet), and those that compare two histories are in
+[promises.stet](src/streaks/promises.stet). Their terms are defined in terms.stet and heard.stet, or
+beside the code that they describe, and most of their lemmas are in src/streaks/proofs.
 
 **Seconds and dates**
 - Each second that was played before `now` counts once, however many devices played it. It goes to
@@ -152,6 +204,10 @@ travel.stet. Neither call panics, short of running out of memory.
 - The current and longest streaks, the tokens and the milestones are what the listed dates add up
   to, by the table above and each date's rules. A streak only ends on a missed date with no token
   left.
+- Turning a date into an earned one, or excusing one that fell short, with the others as they were,
+  never leaves a shorter streak, a shorter longest streak or fewer tokens on any date.
+- If that date had taken a token, the listener stays a token ahead until they next fall short,
+  unless they hold as many as `max_held` allowed on some date since.
 
 **Changes of the rules**
 - `Changes` refuses a list exactly if it repeats a date or has a change with no setting. A date's
@@ -224,3 +280,24 @@ After one such trip, however long ago, these two are only tested.
   in 24 hours, overlap no other play, and are on neither the home clock nor the destination's.
 - Reading times, and the command's input, output and errors. Its largest inputs are a million plays,
   a million devices, a history of 10,000 years, and 200,000 changes.
+
+## Where the tests are
+
+`stet prove` checks the proofs, and `stet test --scripts` runs the tests. The command's tests are in
+src/main.tests, and the scripts in test/ try the largest inputs and a full disk. The library's are
+in src/streaks, where they share helpers.tests and the random listeners of histories.tests.
+
+| The tests of | Are in |
+|-|-|
+| times, overlapping plays and daily totals | clock.tests, timeline.tests, tally.tests |
+| marking each date, and counting streaks and tokens | calendar.tests, ledger.tests |
+| whole reports for a listener at home | streaks.tests |
+| devices, milestones and the outlook | devices.tests, milestones.tests, outlook.tests |
+| late uploads | uploads.tests |
+| which rules are in force, and what a change does | rulebook.tests, changes.tests |
+| what makes a jump or a journey | travel.tests |
+| which date a jump excuses | skips.tests |
+| plays on the way that cost nothing | stopovers.tests |
+| the ways to lose a skip | lost_skips.tests |
+| simulated travelers | travelers.tests |
+| random histories against the slow model | model.tests |
