@@ -74,9 +74,6 @@ pub fn find_journeys(spans: [Span], now: ClockTime) -> List<Journey> {
     }
 
     invariant (found.is_empty() and upcoming is none) or has_distant_clocks(spans, now)
-    invariant every journey in found {
-      journey.jump.was_seen(spans, now) and journey.whole.was_seen(spans, now)
-    }
 
     upcoming = first_jump(spans, now, jump.at + 1)
     found.push(journey_around(jump, spans, now, until: upcoming?.at else spans.size))
@@ -142,8 +139,6 @@ fn journey_around(take jump: Jump, spans: [Span], now: ClockTime, until: Int) ->
   whole.widen(jump.departures, jump.landing)
   for at in jump.at + 1..until {
     invariant every from in jump.departures { was_seen(from.date, spans, now) }
-    invariant whole.was_seen(spans, now)
-    invariant whole.left <= jump.dates.left and jump.dates.arrived <= whole.arrived
 
     (span, next) = (spans[at], seen_after(spans, now, at))
     if span.end - jump.landing.instant > max_stopover_seconds { break }

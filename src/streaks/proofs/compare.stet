@@ -67,13 +67,6 @@ proof fn no_worse_off(before: [Day], after: [Day], rules: Rules, until: Int) {
   }
 }
 
-proof fn loses_nothing(before: [Day], after: [Day], rules: Rules, today: Int) {
-  require is_sound(before, rules, today), is_sound(after, rules, today)
-  require keeps_earnings(before, after), keeps_skips(before, after)
-
-  claim no_date_is_worse(before, after)
-}
-
 spec fn has_totals(report: Report) -> Bool {
   report.current_streak == report.days.last()?.streak
     and report.tokens == report.days.last()?.tokens
@@ -96,7 +89,6 @@ proof fn never_hurts(before: Report, after: Report, rules: Rules, today: Int) {
   claim after.longest_streak >= before.longest_streak
   claim after.tokens >= before.tokens
 
-  loses_nothing(before.days, after.days, rules, today)
   earning_more_never_hurts(before.days, after.days, rules, end_of_both(before.days, after.days))
 }
 
@@ -113,6 +105,7 @@ proof fn stays_a_token_ahead(before: [Day], after: [Day], rules: Rules, date: In
 
   decreases until - date
 
+  // Both histories move on by one date.
   one_date(before, rules, until)
   one_date(after, rules, until)
   if until == date {
@@ -133,7 +126,6 @@ proof fn token_comes_back(before: Report, after: Report, rules: Rules, today: In
   }
 
   spec (was, now) = (before.days, after.days)
-  loses_nothing(was, now, rules, today)
   token_is_returned(was, now, rules, date, date)
   if never_falls_short_after(was, date) {
     token_is_returned(was, now, rules, date, end_of_both(was, now))

@@ -63,7 +63,7 @@ proof fn past_adds_up_alike(
   if until >= start_of_both(before, after) {
     past_adds_up_alike(rules, changed, before, after, from, until - 1)
     one_date(before, rules, until)
-    one_date(after, changed, until)
+    one_date(after, changed, until)  // The date does the same under the changed rules.
   }
 }
 
@@ -84,6 +84,8 @@ proof fn past_days_match(
     worth(status_on(after, date)) == worth(status_on(before, date))
   } by {
     past_date_is_as_good(rules, changed, plays, now, before, after, from, date)
+
+    // The same holds the other way around.
     past_date_is_as_good(changed, rules, plays, now, after, before, from, date)
   }
 
